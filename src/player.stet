@@ -1,0 +1,134 @@
+// Plays remarks one at a time.
+//
+// Time is counted in chunks. In each tick the player hears one chunk from every speaker, adds those
+// that belong to a remark to that remark's chain, and plays one chunk from the oldest remark.
+
+import ./detector { Label }
+import ./pool { Chain, Pool }
+
+// One speaker's chunk for this tick.
+pub data Heard { label: Label, chunk: List<u8> }
+
+// The chunks from `from` up to, but not including, `to`.
+pub data Stretch { from: Size, to: Size }
+
+pub data Played { speaker: Size, spoken: Stretch, played: Stretch }
+pub data Lost { speaker: Size, spoken: Stretch }
+
+// What became of the remarks. One that was lost entirely is only in `lost`.
+pub data Outcome { played: List<Played>, lost: List<Lost> }
+
+type Remark {
+  speaker: Size,
+  spoken: Stretch,  // So far.
+  chain: Chain,
+  last_loss: Size? = none,  // An index into the player's `lost`.
+}
+
+pub type Player {
+  silent_byte: u8,
+  pool: Pool,
+  now: Size = 0,
+  queue: Deque<Remark> = Deque(),  // In the order that they began. Only the first may play.
+  retired: Size = 0,               // How many remarks have left the queue.
+  open: List<Size> = [],           // Those still being spoken, as `retired` plus a queue index.
+  is_talking: List<Bool>,          // Whether each speaker has one of them.
+  playing_since: Size? = none,
+  played: List<Played> = [],
+  lost: List<Lost> = [],
+}
+
+pub fn Player.new(speakers: Size, take pool: Pool, silent_byte: u8) -> Player {
+  require pool.capacity > 0, pool.used == 0
+
+  Player { silent_byte, pool, is_talking: List.filled(speakers, false) }
+}
+
+// The number of chunks that are waiting to be played.
+pub fn Player.backlog(self) -> Size { @pool.used }
+
+// Hears a chunk from each speaker, and fills `out` with the next chunk of the output.
+pub fn Player.tick(edit self, heard: [Heard], edit out: [u8]) {
+  require heard.size == @is_talking.size
+
+  @end_remarks(heard)
+  @begin_remarks(heard)
+  @retire_finished()
+
+  // The oldest remark stores first. Playing a chunk leaves a slot for it, so a full pool never
+  // breaks into the remark that's playing.
+  for position in 0..@open.size { @store(@open[position] - @retired, heard) }
+
+  @play(edit out)
+  @now += 1
+}
+
+// Ends any remarks that are still open. The backlog has to have been played.
+pub fn Player.finish(take self) -> Outcome {
+  require @backlog() == 0
+
+  @open.clear()
+  @retire_finished()
+  Outcome { played: @played, lost: @lost }
+}
+
+fn Player.end_remarks(edit self, heard: [Heard]) {
+  for position in reverse 0..@open.size {
+    speaker = @queue[@open[position] - @retired].speaker
+    if heard[speaker].label is :idle {
+      @open.remove(position)
+      @is_talking[speaker] = false
+    }
+  }
+}
+
+fn Player.begin_remarks(edit self, heard: [Heard]) {
+  var beginning = List<Size>()
+  for speaker, each in heard {
+    if each.label is not :idle and not @is_talking[speaker] { beginning.push(speaker) }
+  }
+
+  // The start of the tracks cuts lead-ins short, so there the speech decides who began first.
+  beginning.sort_by(speaker => if heard[speaker].label is :lead_in(until) { until } else { 0 })
+  for speaker in beginning {
+    @is_talking[speaker] = true
+    @open.push(@retired + @queue.size)
+    @queue.push_back(Remark { speaker, spoken: Stretch { from: @now, to: @now }, chain: Chain() })
+  }
+}
+
+// Removes the remarks at the front of the queue that have ended and have nothing left to play.
+fn Player.retire_finished(edit self) {
+  while @queue.first() is some(first) and first.chain.size == 0 and @open.first() != @retired {
+    if @playing_since.take() is some(from) {
+      played = Stretch { from, to: @now }
+      @played.push(Played { speaker: first.speaker, spoken: first.spoken, played })
+    }
+
+    _ = @queue.pop_front()
+    @retired += 1
+  }
+}
+
+// Adds this tick's chunk to an open remark, or else lists it as lost.
+fn Player.store(edit self, index: Size, heard: [Heard]) {
+  edit remark = @queue[index]
+  remark.spoken.to = @now + 1
+  if @pool.push(edit remark.chain, heard[remark.speaker].chunk) { return }
+
+  if remark.last_loss is some(loss) and @lost[loss].spoken.to == @now {
+    @lost[loss].spoken.to += 1
+  } else {
+    remark.last_loss = @lost.size
+    @lost.push(Lost { speaker: remark.speaker, spoken: Stretch { from: @now, to: @now + 1 } })
+  }
+}
+
+fn Player.play(edit self, edit out: [u8]) {
+  if @playing_since is none and not @queue.is_empty() { @playing_since = @now }
+  if @playing_since is none {
+    out.fill(@silent_byte)
+  } else {
+    @pool.pop(edit @queue[0].chain, edit out)
+  }
+}

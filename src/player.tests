@@ -1,0 +1,55 @@
+// A track is drawn with a character for each chunk, which is also the chunk's one byte.
+table label_of(symbol: u8) -> Label {
+  ' '  => :idle
+  '-'  => :pause
+  '>'  => :tail
+  '1'  => :lead_in(1)
+  '2'  => :lead_in(2)
+  else => :speech
+}
+
+fn run(tracks: [Str], capacity: Size = 100) -> (Text, Outcome) {
+  var player = Player(tracks.size, Pool(capacity, 1), ' '), output = List<u8>(), out = [u8(0)]
+  while tracks.any(track => output.size < track.size) or player.backlog() > 0 {
+    symbols = tracks.map(track => track.get(output.size) else ' ')
+    player.tick(symbols.map(symbol => Heard { label: label_of(symbol), chunk: [symbol] }), edit out)
+    output.extend(out)
+  }
+
+  (output.utf8_lossy(), player.finish())
+}
+
+fn stretch(from: Size, to: Size) -> Stretch { Stretch { from, to } }
+
+test "remarks that don't overlap play when they were spoken" {
+  expect run([" abc     de", "    XY"]).0 == " abcXY   de"
+}
+
+test "overlapping remarks play whole, in the order they began" {
+  (output, outcome) = run([" abc d", "WXYZ"])
+  expect output == "WXYZabcd"
+  expect outcome.lost == []
+  expect outcome.played == [
+    Played { speaker: 1, spoken: stretch(0, 4), played: stretch(0, 4) },
+    Played { speaker: 0, spoken: stretch(1, 4), played: stretch(4, 7) },
+    Played { speaker: 0, spoken: stretch(5, 6), played: stretch(7, 8) },
+  ]
+}
+
+test "a tie goes to whose speech comes first, and then to the first track" {
+  expect run(["21ab", "1XY"]).0 == "1XY21ab"
+  expect run(["1ab", "1XY"]).0 == "1ab1XY"
+}
+
+test "a full pool loses from the waiting remark, and not from the one that's playing" {
+  (output, outcome) = run([" abcdefgh", "UVWXYZ"], capacity: 3)
+  expect output == "UVWXYZabfgh"
+  expect outcome.lost == [Lost { speaker: 0, spoken: stretch(3, 6) }]
+}
+
+test "a remark that's lost entirely is listed as lost, and not as played" {
+  (output, outcome) = run(["abcdef", " XY Z"], capacity: 1)
+  expect output == "abcdef" and outcome.played.size == 1
+  expect outcome.lost
+    == [Lost { speaker: 1, spoken: stretch(1, 3) }, Lost { speaker: 1, spoken: stretch(4, 5) }]
+}
