@@ -4,6 +4,7 @@
 // that belong to a remark to that remark's chain, and plays one chunk from the oldest remark.
 
 import ./detector { Label }
+import ./pace { Pace }
 import ./pool { Chain, Pool }
 
 // One speaker's chunk for this tick.
@@ -12,7 +13,7 @@ pub data Heard { label: Label, chunk: List<u8> }
 // The chunks from `from` up to, but not including, `to`.
 pub data Stretch { from: Size, to: Size }
 
-pub data Played { speaker: Size, spoken: Stretch, played: Stretch }
+pub data Played { speaker: Size, spoken: Stretch, played: Stretch, trimmed: Size }
 pub data Lost { speaker: Size, spoken: Stretch }
 
 // What became of the remarks. One that was lost entirely is only in `lost`.
@@ -22,11 +23,15 @@ type Remark {
   speaker: Size,
   spoken: Stretch,  // So far.
   chain: Chain,
+  silence_before: Size,  // For how long nobody had been speaking when it began.
+  pause_size: Size = 0,  // The length so far of the pause that its speaker is in.
+  trimmed: Size = 0,
   last_loss: Size? = none,  // An index into the player's `lost`.
 }
 
 pub type Player {
   silent_byte: u8,
+  pace: Pace,
   pool: Pool,
   now: Size = 0,
   queue: Deque<Remark> = Deque(),  // In the order that they began. Only the first may play.
@@ -34,14 +39,17 @@ pub type Player {
   open: List<Size> = [],           // Those still being spoken, as `retired` plus a queue index.
   is_talking: List<Bool>,          // Whether each speaker has one of them.
   playing_since: Size? = none,
+  heard_until: Size = 0,  // The end of the last chunk of a remark that was heard.
   played: List<Played> = [],
   lost: List<Lost> = [],
 }
 
-pub fn Player.new(speakers: Size, take pool: Pool, silent_byte: u8) -> Player {
+pub fn Player.new(speakers: Size, take pool: Pool, pace: Pace, silent_byte: u8) -> Player {
   require pool.capacity > 0, pool.used == 0
 
-  Player { silent_byte, pool, is_talking: List.filled(speakers, false) }
+  // Pauses have to be gone by the time that a small pool is full, or they would push speech out.
+  fitted = Pace { ..pace, catch_up: min(pace.catch_up, pool.capacity) }
+  Player { silent_byte, pace: fitted, pool, is_talking: List.filled(speakers, false) }
 }
 
 // The number of chunks that are waiting to be played.
@@ -61,6 +69,7 @@ pub fn Player.tick(edit self, heard: [Heard], edit out: [u8]) {
 
   @play(edit out)
   @now += 1
+  if not @open.is_empty() { @heard_until = @now }
 }
 
 // Ends any remarks that are still open. The backlog has to have been played.
@@ -93,7 +102,12 @@ fn Player.begin_remarks(edit self, heard: [Heard]) {
   for speaker in beginning {
     @is_talking[speaker] = true
     @open.push(@retired + @queue.size)
-    @queue.push_back(Remark { speaker, spoken: Stretch { from: @now, to: @now }, chain: Chain() })
+    @queue.push_back(Remark {
+      speaker,
+      spoken: Stretch { from: @now, to: @now },
+      chain: Chain(),
+      silence_before: @now - @heard_until,
+    })
   }
 }
 
@@ -102,7 +116,12 @@ fn Player.retire_finished(edit self) {
   while @queue.first() is some(first) and first.chain.size == 0 and @open.first() != @retired {
     if @playing_since.take() is some(from) {
       played = Stretch { from, to: @now }
-      @played.push(Played { speaker: first.speaker, spoken: first.spoken, played })
+      @played.push(Played {
+        speaker: first.speaker,
+        spoken: first.spoken,
+        played,
+        trimmed: first.trimmed,
+      })
     }
 
     _ = @queue.pop_front()
@@ -110,11 +129,21 @@ fn Player.retire_finished(edit self) {
   }
 }
 
-// Adds this tick's chunk to an open remark, or else lists it as lost.
+// Adds this tick's chunk to an open remark, or trims it, or else lists it as lost.
 fn Player.store(edit self, index: Size, heard: [Heard]) {
   edit remark = @queue[index]
   remark.spoken.to = @now + 1
-  if @pool.push(edit remark.chain, heard[remark.speaker].chunk) { return }
+  latest = heard[remark.speaker]
+  remark.pause_size = if latest.label.is_protected() { 0 } else { remark.pause_size + 1 }
+
+  // A remark that has caught up with its speaker can't get any further ahead.
+  has_caught_up = index == 0 and remark.chain.size == 0
+  if remark.pause_size > @pace.pause_limit(@pool.used) and not has_caught_up {
+    remark.trimmed += 1
+    return
+  }
+
+  if @pool.push(edit remark.chain, latest.chunk) { return }
 
   if remark.last_loss is some(loss) and @lost[loss].spoken.to == @now {
     @lost[loss].spoken.to += 1
@@ -124,8 +153,15 @@ fn Player.store(edit self, index: Size, heard: [Heard]) {
   }
 }
 
+// A silence that came before the next remark is a pause too, and is kept up to the same limit.
+fn Player.is_next_due(self) -> Bool {
+  next = @queue.first() else return false
+  previous = @played.last() else return true
+  @now - previous.played.to >= min(next.silence_before, @pace.pause_limit(@backlog()))
+}
+
 fn Player.play(edit self, edit out: [u8]) {
-  if @playing_since is none and not @queue.is_empty() { @playing_since = @now }
+  if @playing_since is none and @is_next_due() { @playing_since = @now }
   if @playing_since is none {
     out.fill(@silent_byte)
   } else {
