@@ -52,6 +52,8 @@ type Level = Int where -full_scale <= it <= full_scale
 // Returns a chunk's power, where 1 is a square wave at full scale. That's the variance of its
 // samples, so the constant offset that some microphones add doesn't count as sound.
 pub simd fn Encoding.power(self, chunk: [u8]) -> F64 {
+  require 0 < chunk.size / @sample_bytes <= max_chunk_samples
+
   match self {
     :unsigned8 => variance(chunk.size, i => (Int(chunk[i]) - 128) * 65_536)
     :signed16 => variance(chunk.size / 2, i => Int(i16.wrap(chunk.load_le16(2 * i))) * 256)
