@@ -38,7 +38,10 @@ pub fn Format.chunks_in(self, span: Span) -> Size {
   (span.micros() * @rate).ceil_div(@chunk_samples() * 1_000_000)
 }
 
-pub fn Format.seconds(self, chunks: Int) -> F64 { F64(chunks) * F64(@chunk_samples()) / F64(@rate) }
+// Returns how long some chunks last, to the nearest hundredth of a second.
+pub fn Format.hundredths(self, chunks: Size) -> Int {
+  Int((i128(chunks) * @chunk_samples() * 100 + @rate / 2) / @rate)
+}
 
 // Decibels relative to full scale.
 pub type Decibels = Int where -120 <= it <= 0

@@ -42,6 +42,6 @@ expect power_of(0) == 1.0 and (power_of(-40) - 0.0001).abs() < 1e-12
 test "times are exact at a rate that 100 doesn't divide" {
   format = Format { rate: 22_050, encoding: :signed24 }
   expect format.chunk_samples() == 221 and format.chunk_bytes() == 663
-  expect format.seconds(22_050) == 221.0 and format.chunks_in(221s) == 22_050
+  expect format.hundredths(22_050) == 22_100 and format.chunks_in(221s) == 22_050
   expect format.chunks_in(0s) == 0 and format.chunks_in(1us) == 1
 }
