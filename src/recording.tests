@@ -61,13 +61,14 @@ test "samples without a format are refused" {
   expect chunks_of(riff(section("data", "00"))) fails Unusable { problem: :bad_header, .. }
 }
 
-test "no damaged byte makes it panic or hang" {
+test "no damaged byte makes it panic, hang or invent samples" {
   file = riff(format_section(2) + section("LIST", "odd") + section("data", "00112233"))
   for at in 0..file.size {
     for byte in [u8(0), 1, 127, 255] {
       var damaged = copy file
       damaged[at] = byte
-      _ = chunks_of(damaged) catch Unusable(_) { continue }
+      chunks = chunks_of(damaged) catch Unusable(_) { continue }
+      expect chunks.sum(chunk => chunk.char_count()) <= 8
     }
   }
 }
