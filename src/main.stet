@@ -57,8 +57,12 @@ fn run(options: Options) {
     speakers.add(file.path(), file.text())
   }
 
-  outcome = play(edit speakers, options.settings(speakers.format()), options.out.path())
-  io.with_stdout(print => print(report.listing(outcome, speakers.names, speakers.format())))
+  format = speakers.format()
+  outcome = play(edit speakers, options.settings(format), options.out.path())
+  io.with_stdout(print => print(report.listing(outcome, speakers.names, format)))
+  for warning in report.warnings(outcome, speakers.names, format) {
+    Log.line("one-voice: {system.unquoted_line(warning)}")
+  }
 }
 
 fn play(edit speakers: Tracks, settings: Settings, out: Path) -> Outcome {

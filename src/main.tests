@@ -59,6 +59,35 @@ test "each option changes what's kept" with scenarios {
   })
 }
 
+test "when the pool fills, the lost stretch and its speaker are listed" with scenarios {
+  with_tool(() => {
+    stdout = """
+      speaker  spoken           played            late  trimmed
+      ann      0:00.10-0:01.10  0:00.10-0:01.10  0.00s    0.00s
+      bo       0:00.30-0:01.30  0:01.10-0:01.50  0.80s    0.20s
+      bo       0:00.50-0:00.70  lost
+      bo       0:00.90-0:01.10  lost
+
+      """
+    stderr = "one-voice: bo: 0.40s was lost, so try a larger --pool\n"
+    expect run_command("{both} --pool 210ms") == CommandResult { stdout, stderr }
+    expect read_file_bytes("out") == track(" .ABCDEFGH..UX  ")
+  })
+}
+
+test "a track that's too quiet, or empty, gets a warning" with scenarios {
+  drawing = each("...", "")
+  with_tool(() => {
+    write_file("cy", track(drawing))
+    expect run_command("cy -o out") == CommandResult {
+      stdout: "speaker  spoken  played  late  trimmed\n",
+      stderr: "one-voice: cy: no speech was found, so try a lower --threshold\n",
+    }
+
+    expect read_file_bytes("out") == track(" ".repeat(drawing.size))
+  })
+}
+
 fn failed_with(message: Str) -> CommandResult {
   CommandResult { exit_code: 1, stderr: "one-voice: {message}\n" }
 }

@@ -32,6 +32,22 @@ pub fn listing(outcome: Outcome, names: [Text], format: Format) -> Text {
   unicode.format_table(cells, [:left, :left, :left, :right, :right])
 }
 
+// Returns advice for when a speaker may not have been heard, which is easy to miss in a long list.
+pub fn warnings(outcome: Outcome, names: [Text], format: Format) -> List<Text> {
+  var found = List<Text>()
+  for speaker, name in names {
+    losses = outcome.lost.filter(lost => lost.speaker == speaker)
+    if not losses.is_empty() {
+      total = length(losses.sum(lost => lost.spoken.to - lost.spoken.from), format)
+      found.push("{name}: {total} was lost, so try a larger --pool")
+    } else if not outcome.played.any(remark => remark.speaker == speaker) {
+      found.push("{name}: no speech was found, so try a lower --threshold")
+    }
+  }
+
+  found
+}
+
 fn length(chunks: Size, format: Format) -> Text {
   hundredths = format.hundredths(chunks)
   "{hundredths / 100}.{(hundredths % 100).zero_pad(2)}s"
