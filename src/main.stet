@@ -4,6 +4,7 @@
 
 import cli
 import io
+import sockets
 import system
 import ./conversation { Conversation, Settings }
 import ./detector { Timing }
@@ -79,7 +80,7 @@ fn play(edit speakers: Tracks, settings: Settings, out: Path) -> Outcome {
 
 fn report_error(message: Str) -> u8 { io.report(1, "one-voice: {system.unquoted_line(message)}") }
 
-fn main() -> u8 {
+fn run_command_line() -> u8 {
   options = cli.read<Options>(program) catch e { return cli.report(e) }
   run(options) catch failure {
     return match failure {
@@ -91,4 +92,11 @@ fn main() -> u8 {
   }
 
   0
+}
+
+fn main() -> u8 {
+  // Catching Ctrl-C lets an unfinished save remove its temporary file, which may be large.
+  (exit_code, received) = sockets.until_signal([:int, :term, :hup], 5s, run_command_line)
+  if received is some(signal) { Signals.exit_with_signal(signal) }
+  exit_code
 }

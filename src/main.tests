@@ -1,6 +1,8 @@
 // These tests run the real main on a simulated machine.
 
-import server/scenarios { CommandResult, read_file_bytes, run_command, start_command, write_file }
+import server/scenarios {
+  CommandResult, check_concurrent, read_file_bytes, run_command, start_command, write_file,
+}
 import ./wav
 
 // Each character is a tenth of a second. A letter is loud, and has its own samples. A dot is a
@@ -132,4 +134,19 @@ test "a reader that goes away ends the tool with 141, after the track is saved" 
     process.close_output()
     expect process.wait_for_exit(1m) == 141 and read_file_bytes("out") is not none
   })
+}
+
+test "whatever fails, the output is the old track or the whole new one" with scenarios {
+  with_tool(() => {
+    write_file("out", track("Z"))
+    var exit_code = 1
+    simulate(() => { exit_code = run_command("{both} --catch-up 300ms").exit_code })
+
+    found = read_file_bytes("out")
+    expect found == track(" .ABCDEFGH..UV..WX ") or (exit_code != 0 and found == track("Z"))
+  })
+}
+
+test "two runs that write one file act as if one ran after the other" with scenarios {
+  with_tool(() => check_concurrent("ann -o out", each("bo -o out", "ann -o out --tail 0s")))
 }

@@ -25,14 +25,3 @@ test "a failure partway leaves the old file" {
 
   expect io.read_text("out.wav") == "old" and io.list_names(".") == ["out.wav"]
 }
-
-test "a file that another run has saved meanwhile is left alone" {
-  other_format = Format { rate: 16_000, encoding: :signed24 }
-  other = each(
-    concat([wav.header(format, none), "abcdef"]),
-    concat([wav.header(other_format, none), "abc"]),
-  )
-  io.save("out.wav", other)
-  fill_in_size("out.wav", format, 3)
-  expect io.read("out.wav") == other
-}

@@ -69,7 +69,7 @@ pub fn parse_layout(body: [u8]) -> Layout fails Problem {
 pub fn padding(size: Size) -> Size { size % 2 }
 
 // Returns all that comes before the samples, in a file of one channel.
-pub fn header(format: Format, data_size: Size?) -> [u8; header_size] {
+pub fn header(format: Format, data_size: Size) -> [u8; header_size] {
   var bytes = [u8(0); header_size]
   bytes[0..4].copy_from("RIFF")
   bytes.store_le32(4, unknown_size)
@@ -86,9 +86,9 @@ pub fn header(format: Format, data_size: Size?) -> [u8; header_size] {
 
   bytes[36..40].copy_from("data")
   bytes.store_le32(40, unknown_size)
-  if data_size is some(size) and u32.of(header_size - 8 + size + padding(size)) is some(riff_size) {
+  if u32.of(header_size - 8 + data_size + padding(data_size)) is some(riff_size) {
     bytes.store_le32(4, riff_size)
-    bytes.store_le32(40, u32(size))
+    bytes.store_le32(40, u32(data_size))
   }
 
   bytes

@@ -15,7 +15,7 @@ test "a header, worked by hand" {
   ])
 }
 
-fn sizes(data_size: Size?) -> (u32, u32) {
+fn sizes(data_size: Size) -> (u32, u32) {
   bytes = header(telephone, data_size)
   (bytes.load_le32(4), bytes.load_le32(40))
 }
@@ -24,7 +24,6 @@ test "sizes count the padding, and are left unknown if they don't fit" {
   expect sizes(3) == (40, 3)
   expect sizes((1 << 32) - 38) == (0xffff_fffe, 0xffff_ffda)
   expect sizes((1 << 32) - 37) == (unknown_size, unknown_size)
-  expect sizes(none) == (unknown_size, unknown_size)
 }
 
 test "every format reads back as it was written" (format: Format) {

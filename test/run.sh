@@ -1,5 +1,5 @@
 #!/bin/sh
-# Tests the built program, $PROGRAM, on real files, pipes and devices. It runs in an empty folder.
+# Tests the built program, $PROGRAM, on real files, pipes and signals. It runs in an empty folder.
 set -eu
 
 # Two loud samples at 1000 Hz, after the size that some programs write to a pipe.
@@ -17,10 +17,25 @@ streamed > short.wav
 if "$PROGRAM" short.wav -o out.wav 2> err; then exit 1; fi
 grep -q 'cut short' err
 
-# The output can be read back, and thrown away.
-"$PROGRAM" out.wav -o /dev/null > list
-grep -q '^out.wav ' list
+# The output can be read back.
+"$PROGRAM" out.wav -o again.wav > list
+cmp out.wav again.wav
 
 ln -s out.wav link.wav
 if "$PROGRAM" out.wav -o link.wav 2> err; then exit 1; fi
 grep -q 'one of the tracks' err
+
+# A run that's stopped while it waits for more input leaves nothing behind.
+mkdir stopped
+mkfifo pipe
+"$PROGRAM" pipe -o stopped/out.wav 2> err &
+running=$!
+exec 3> pipe
+streamed >&3
+head -c 1000000 /dev/zero >&3
+[ -n "$(ls -A stopped)" ]
+kill "$running"
+code=0
+wait "$running" || code=$?
+[ "$code" -eq 143 ]
+[ -z "$(ls -A stopped)" ]
