@@ -22,7 +22,7 @@ const program = "one-voice"
 data Options {
   tracks: Files,
   out: cli.File,              // the WAV file to write
-  threshold: Decibels = -45,  // sound this loud is speech, in dB from -120 to 0
+  threshold: Decibels = -45,  // sound this loud is speech, in dBFS
   lead_in: Span = 150ms,      // how much to keep before speech
   tail: Span = 150ms,         // how much to keep after speech
   max_pause: Span = 700ms,    // more silence between a tail and a lead-in ends a remark
