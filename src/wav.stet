@@ -24,17 +24,22 @@ const guid_ending: [u8] = [0, 0, 0, 0, 0x10, 0, 0x80, 0, 0, 0xaa, 0, 0x38, 0x9b,
 // Nothing after this many bytes of a "fmt " section matters.
 pub const max_format_size = 40
 
+// Each channel needs a second or so of memory before any sound has been read, so a header that
+// named thousands of them could use it all up.
+const max_channels = 256
+
 // A frame has one sample for each channel.
-pub data Layout { format: Format, channels: u16 } where channels > 0
+pub data Layout { format: Format, channels: u16 } where 0 < channels <= max_channels
 
 pub fn Layout.frame_bytes(self) -> Size { Int(@channels) * @format.encoding.sample_bytes }
 
-pub table Problem | message: Str {
-  not_wav         | "it isn't a WAV file"
-  bad_header      | "its header is damaged"
-  cut_short       | "it has been cut short"
-  bad_encoding    | "its samples must be 8, 16, 24 or 32-bit integers, or 32-bit floats"
-  bad_rate        | "its sample rate must be from 1000 to 768000 Hz"
+pub table Problem   | message: Str {
+  not_wav           | "it isn't a WAV file"
+  bad_header        | "its header is damaged"
+  cut_short         | "it has been cut short"
+  bad_encoding      | "its samples must be 8, 16, 24 or 32-bit integers, or 32-bit floats"
+  bad_rate          | "its sample rate must be from 1000 to 768000 Hz"
+  too_many_channels | "it has more than 256 channels"
 }
 
 table encoding_of(tag: u16, bits: u16) -> Encoding? {
@@ -60,6 +65,7 @@ pub fn parse_layout(body: [u8]) -> Layout fails Problem {
   rate = Rate.of(body.load_le32(4)) else fail :bad_rate
   channels = body.load_le16(2)
   if channels == 0 { fail :bad_header }
+  if channels > max_channels { fail :too_many_channels }
   layout = Layout { format: Format { rate, encoding }, channels }
   if body.load_le16(12) != layout.frame_bytes() { fail :bad_header }
   layout

@@ -46,3 +46,9 @@ test "compressed and impossible formats are refused" {
   expect parse_layout(from_hex("0100 0200 401f0000 803e0000 0200 1000")) fails :bad_header
   expect parse_layout([]) fails :bad_header
 }
+
+test "a header can't ask for unlimited memory by its channels" {
+  expect parse_layout(from_hex("0100 0001 00b80b00 00000000 0001 0800")).channels == 256
+  expect parse_layout(from_hex("0100 0101 00b80b00 00000000 0101 0800")) fails :too_many_channels
+  expect parse_layout(from_hex("0100 ffff 00b80b00 00000000 ffff 0800")) fails :too_many_channels
+}
