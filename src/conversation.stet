@@ -59,6 +59,8 @@ pub fn Conversation.hear<E>(edit self, chunks: [List<u8>], write: fn([u8]) fails
 
 // Plays all that's left, once every track has ended.
 pub fn Conversation.finish<E>(take self, write: fn([u8]) fails E) -> Outcome fails E {
+  claim if succeeds { player.take_turns(result.played) }
+
   while not @detectors[0].is_empty() or @player.backlog() > 0 {
     @tick()
     write(@scratch)

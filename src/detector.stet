@@ -31,6 +31,9 @@ pub type Detector {
   silent_ahead: Size,      // How many of those come before the first that's speech.
   since_speech: Size?,     // The distance back from the oldest to the last speech that has left.
 }
+  claim @silent_ahead <= @is_speech.size and every i in 0..@silent_ahead { not @is_speech[i] }
+  claim if @silent_ahead < @is_speech.size { @is_speech[@silent_ahead] }
+  claim @is_speech.size == @delayed.size and @pool.capacity > @timing.lead_in
 
 pub fn Detector.new(timing: Timing, chunk_bytes: Size) -> Detector {
   Detector {
@@ -44,7 +47,11 @@ pub fn Detector.new(timing: Timing, chunk_bytes: Size) -> Detector {
 }
 
 // A full detector has seen far enough ahead to label its oldest chunk.
-pub fn Detector.is_full(self) -> Bool { @delayed.size == @pool.capacity }
+pub fn Detector.is_full(self) -> Bool {
+  claim if result { @is_speech.size > @timing.lead_in }
+
+  @delayed.size == @pool.capacity
+}
 
 pub fn Detector.is_empty(self) -> Bool { @delayed.size == 0 }
 
@@ -57,9 +64,19 @@ pub fn Detector.push(edit self, chunk: [u8], is_speech: Bool) {
 // Moves the oldest chunk into `out`, and returns its label. Call this when the detector is full, or
 // once the track has ended.
 pub fn Detector.pop(edit self, edit out: [u8]) -> Label {
+  require not @is_empty()
+
+  claim (result is :speech) == old @is_speech[0]
+
+  // A first syllable is never cut off.
+  claim every i in 0..old @is_speech.size {
+    if i <= @timing.lead_in and (old self).is_speech[i] { result is :speech | :lead_in(_) }
+  }
+
   @pool.pop(edit @delayed, edit out)
   until_speech: Size? = if @silent_ahead < @is_speech.size { @silent_ahead } else { none }
   is_speech = @is_speech.pop_front() else panic("each delayed chunk has a flag")
+  prove every i in 0..@is_speech.size { @is_speech[i] == (old self).is_speech[i + 1] }
   if is_speech {
     @since_speech = 1
     while @silent_ahead < @is_speech.size and not @is_speech[@silent_ahead] { @silent_ahead += 1 }

@@ -43,6 +43,33 @@ pub type Player {
   played: List<Played> = [],
   lost: List<Lost> = [],
 }
+  claim take_turns(@played)
+  claim every done in @played { done.played.to <= (@playing_since else @now) }
+  claim every i in 0..@queue.size {
+    @queue[i].spoken.from <= @now
+      and (every j in 0..i { @queue[j].spoken.from <= @queue[i].spoken.from })
+      and every done in @played { done.spoken.from <= @queue[i].spoken.from }
+  }
+
+  claim if @playing_since is some(since) {
+    @queue.size > 0 and @queue[0].spoken.from <= since <= @now
+  }
+  claim every i in 0..@queue.size {
+    if @queue[i].last_loss is some(loss) {
+      loss < @lost.size and @lost[loss].speaker == @queue[i].speaker
+    }
+  }
+
+  claim every lost in @lost { lost.spoken.from < lost.spoken.to }
+
+// No remark plays before it was spoken, or before all those that began earlier have finished.
+pub spec fn take_turns(remarks: [Played]) -> Bool {
+  every i, remark in remarks {
+    remark.spoken.from <= remark.played.from <= remark.played.to and every j in 0..i {
+      remarks[j].played.to <= remark.played.from and remarks[j].spoken.from <= remark.spoken.from
+    }
+  }
+}
 
 pub fn Player.new(speakers: Size, take pool: Pool, pace: Pace, silent_byte: u8) -> Player {
   require pool.capacity > 0, pool.used == 0
@@ -75,6 +102,8 @@ pub fn Player.tick(edit self, heard: [Heard], edit out: [u8]) {
 // Ends any remarks that are still open. The backlog has to have been played.
 pub fn Player.finish(take self) -> Outcome {
   require @backlog() == 0
+
+  claim take_turns(result.played)
 
   @open.clear()
   @retire_finished()
@@ -124,13 +153,34 @@ fn Player.retire_finished(edit self) {
       })
     }
 
+    spec before = @queue
     _ = @queue.pop_front()
+    prove every i in 0..@queue.size { @queue[i].spoken == before[i + 1].spoken }
     @retired += 1
   }
 }
 
 // Adds this tick's chunk to an open remark, or trims it, or else lists it as lost.
 fn Player.store(edit self, index: Size, heard: [Heard]) {
+  require index < @queue.size, @queue[index].speaker < heard.size
+
+  spec speaker = (old @queue)[index].speaker
+  spec is_protected = heard[speaker].label is not :pause | :idle
+  spec has_room = old @pool.used < old @pool.capacity
+
+  // Speech, lead-ins and tails are never trimmed.
+  claim if is_protected and has_room {
+    @queue[index].chain.size == old @queue[index].chain.size + 1
+  }
+
+  // Only a full pool loses them, and then that's listed.
+  claim if has_room { @lost == old @lost }
+  claim if is_protected and not has_room {
+    any lost in @lost {
+      lost.speaker == speaker and lost.spoken.from <= @now < lost.spoken.to
+    }
+  }
+
   edit remark = @queue[index]
   remark.spoken.to = @now + 1
   latest = heard[remark.speaker]
