@@ -12,3 +12,17 @@
 5. The list tells the truth about when each remark was played, and how late.
 6. The sound that waits never takes more room than the pool, however long the conversation.
 7. My recordings are never overwritten, and a failed run leaves no half-written track.
+
+## Other rules
+- Remarks whose speech begins in the same 10 ms chunk play in the order of the command line, and then of the channels.
+- A remark keeps its turn through its own pauses. While it plays as it's spoken they can't be trimmed, since there's nothing to skip ahead to.
+- A pause is trimmed by the backlog at the time it's spoken. Its limit falls in a straight line from `--max-pause` to nothing, at `--catch-up` or at a full pool if that comes first.
+- A silence in which nobody spoke is kept before a late remark, up to the same limit. The `trimmed` column counts only pauses inside a remark.
+- Between remarks the output is pure silence, without the tracks' background noise.
+- Listed times include the lead-in and the tail, and `late` is how late the remark started. A remark that's lost entirely has only `lost` rows.
+- Any chunk that's loud enough is speech, even a click. A constant offset in the samples doesn't count as loudness.
+- A speaker with no speech at all gets a warning on standard error.
+- The channels of one file are named `call.wav:1`, `call.wav:2` and so on. A file may have up to 256, at 1,000 to 768,000 Hz, so that a damaged header can't ask for all the memory.
+- Shorter tracks are taken to end in silence. The output is a whole number of chunks, and at least as long as the longest track. Options' times are rounded up to whole chunks, and can't be over 24 hours.
+- A track with fewer samples than its header says is refused, unless the header has the usual placeholder for an unknown size.
+- A track may be a pipe, but the output has to be a file. One of over 4 GiB has an unknown size in its header.
