@@ -2,48 +2,69 @@
 // time written into its samples, so the output alone shows what was played, and when.
 
 import random
-import ./player { Stretch }
-
-const format = Format { rate: 1000, encoding: :signed16 }
-const chunk_bytes = 20
+import ./player { Played, Stretch }
+import ./samples { encode }
+import ./sound { Encoding }
 
 data Origin { speaker: Int, time: Int }
 
-fn marked_chunk(origin: Origin, is_speech: Bool) -> List<u8> {
-  var chunk = List.filled(chunk_bytes, u8(0))
-  chunk[0] = u8(origin.speaker + 1)
-  chunk[2] = u8(origin.time % 200)
-  chunk[4] = u8(origin.time / 200)
-  if is_speech { chunk[chunk_bytes - 1] = 100 }
-  chunk
+// `last_samples` cuts the last chunk short.
+data Track { is_speech: List<Bool>, last_samples: Int = 100 }
+
+// A chunk's first samples hold its speaker, its time in three quiet digits, and any speech.
+const mark_samples = 5
+
+// Returns a chunk's samples, of which there are none after the track's end.
+fn Track.levels(self, origin: Origin, format: Format) -> List<Int> {
+  Origin { speaker, time } = origin
+  is_speech = @is_speech.get(time) else return []
+  var levels: List<Int> = [speaker + 1, time % 16, time / 16 % 16, time / 256]
+  levels.grow_to((format.rate + 99) / 100, if is_speech { -100 } else { 1 })
+  if time == @is_speech.size - 1 { levels.truncate(@last_samples) }
+  levels
 }
 
 // `output` has none for a chunk of plain silence.
 data Run { tracks: List<List<Bool>>, settings: Settings, output: List<Origin?>, outcome: Outcome }
 
-fn run(tracks: [List<Bool>], settings: Settings) -> Run {
-  var conversation = Conversation(tracks.size, format, settings), bytes = List<u8>()
-  for time in 0..(tracks.map(track => track.size).max() else 0) {
-    chunks = List.filled_by(tracks.size, speaker => {
-      marked_chunk(Origin { speaker, time }, tracks[speaker].get(time) == true)
-    })
+fn run(tracks: [Track], format: Format, settings: Settings) -> Run {
+  var conversation = Conversation(tracks.size, format, settings)
+  var written = List<List<u8>>(), origins = Map<List<u8>, Origin>()
+  silence = encode(format.encoding, List.filled((format.rate + 99) / 100, 0))
+  length = tracks.map(track => track.is_speech.size).max() else 0
+  for time in 0..length {
+    var chunks = List<List<u8>>()
+    for speaker, track in tracks {
+      origin = Origin { speaker, time }
+      chunk = encode(format.encoding, track.levels(origin, format))
+      if not chunk.is_empty() { origins[concat([chunk, silence[chunk.size..]])] = origin }
+      chunks.push(chunk)
+    }
 
-    conversation.hear(chunks, chunk => bytes.extend(chunk))
+    conversation.hear(chunks, chunk => written.push(chunk))
   }
 
-  outcome = conversation.finish(chunk => bytes.extend(chunk))
-  var output = List<Origin?>()
-  for chunk in bytes.chunks(chunk_bytes) {
-    if chunk.all(byte => byte == 0) {
-      output.push(none)
-    } else {
-      origin = Origin { speaker: chunk[0] - 1, time: Int(chunk[4]) * 200 + chunk[2] }
-      expect chunk == marked_chunk(origin, tracks[origin.speaker].get(origin.time) == true)
-      output.push(origin)
+  outcome = conversation.finish(chunk => written.push(chunk))
+  expect written.size >= length
+  expect written.all(chunk => chunk == silence or origins.has(chunk))
+
+  output: List<Origin?> = written.map(chunk => copy origins.get(chunk))
+  var found = Run { tracks: tracks.map(track => track.is_speech), settings, output, outcome }
+  found.mark_overhanging_tails()
+  found
+}
+
+// A tail that runs past the end of its track is plain silence, so only its place identifies it.
+fn Run.mark_overhanging_tails(edit self) {
+  for Played { speaker, spoken, played, .. } in copy @outcome.played {
+    var at = played.to
+    for time in reverse @tracks[speaker].size..spoken.to {
+      if @times_lost(speaker, time) > 0 { continue }
+      at -= 1
+      expect @output[at] is none
+      @output[at] = Origin { speaker, time }
     }
   }
-
-  Run { tracks, settings, output, outcome }
 }
 
 fn covers(stretch: Stretch, time: Int) -> Bool { stretch.from <= time < stretch.to }
@@ -126,14 +147,21 @@ fn Run.check_rules(self) {
 type Few = Int where 0 <= it <= 4
 type Several = Int where 0 <= it <= 16
 data Burst { silence: Several, speech: Several }
-type Speakers = List<List<Burst>> where 1 <= it.size <= 4
+type ShortChunk = Int where mark_samples <= it <= 23
+data Speaker { bursts: List<Burst>, last_samples: ShortChunk }
+type Speakers = List<Speaker> where 1 <= it.size <= 4
 
-fn track_of(bursts: [Burst]) -> List<Bool> {
+// At most of these rates, a chunk is a little over 10 ms.
+type LowRate = Int where 1000 <= it <= 2205
+
+fn speech_of(bursts: [Burst]) -> List<Bool> {
   bursts.flat_map(burst => List.filled(burst.silence, false) + List.filled(burst.speech, true))
 }
 
 test "the rules hold in any conversation" (
   speakers: Speakers,
+  rate: LowRate,
+  encoding: Encoding,
   lead_in: Few,
   tail: Few,
   max_pause: Few,
@@ -141,18 +169,24 @@ test "the rules hold in any conversation" (
   spare_chunks: u8,
 ) {
   timing = Timing { lead_in, tail, max_pause }
-  settings = Settings { threshold: -40, timing, catch_up, pool_chunks: Int(spare_chunks) + 1 }
-  run(speakers.map(bursts => track_of(bursts)), settings).check_rules()
+  settings = Settings { threshold: -20, timing, catch_up, pool_chunks: Int(spare_chunks) + 1 }
+  tracks = speakers.map(speaker => {
+    Track { is_speech: speech_of(speaker.bursts), last_samples: speaker.last_samples }
+  })
+
+  run(tracks, Format { rate, encoding }, settings).check_rules()
 }
 
 test "the rules hold while the pool fills and empties many times" {
   var rng = random.new(7)
   tracks = List.filled_by(3, _ => {
-    track_of(List.filled_by(200, _ => Burst { silence: rng.below(17), speech: rng.below(4) }))
+    bursts = List.filled_by(200, _ => Burst { silence: rng.below(17), speech: rng.below(4) })
+    Track { is_speech: speech_of(bursts) }
   })
 
   timing = Timing { lead_in: 1, tail: 1, max_pause: 4 }
-  long = run(tracks, Settings { threshold: -40, timing, catch_up: 8, pool_chunks: each(1, 5, 12) })
+  settings = Settings { threshold: -20, timing, catch_up: 8, pool_chunks: each(1, 5, 12) }
+  long = run(tracks, Format { rate: 1000, encoding: :signed16 }, settings)
   long.check_rules()
   expect long.outcome.lost.size > 10
   expect long.outcome.played.count(remark => remark.played.from == remark.spoken.from) > 10

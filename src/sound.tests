@@ -1,12 +1,4 @@
-// Encodes a sample from -1 to just under 1.
-fn sample(encoding: Encoding, value: F64) -> List<u8> {
-  whole = u32.wrap((value * 2_147_483_648.0).to_int() else panic("the value is finite"))
-  match encoding {
-    :unsigned8 => [u8(whole >> 24) ^ 128]
-    :signed16 | :signed24 | :signed32 => copy whole.le_bytes()[4 - encoding.sample_bytes..]
-    :float32 => copy F32(value).bits().le_bytes()[..]
-  }
-}
+import ./samples { sample }
 
 fn square_wave(encoding: Encoding, low: F64, high: F64, samples: Int = 80) -> List<u8> {
   var bytes = List<u8>()
