@@ -138,10 +138,96 @@ fn Run.check_losses(self) {
   }
 }
 
+// When the speech began, in the remark that a chunk belongs to. This puts remarks in their order.
+fn Run.onset(self, origin: Origin) -> (Int, Int) {
+  Timing { lead_in, tail, max_pause } = @settings.timing
+  var onset = 0, last_speech: Int? = none
+  for time, is_speech in @tracks[origin.speaker].first_items(origin.time + lead_in + 1) {
+    if not is_speech { continue }
+    goes_on = last_speech is some(last) and time - last - 1 <= tail + max_pause + lead_in
+    if not goes_on { onset = time }
+    last_speech = time
+  }
+
+  (onset, origin.speaker)
+}
+
+// The stretches from a tail to the next lead-in that are short enough to be inside a remark.
+fn Run.pauses(self, speaker: Int) -> List<Stretch> {
+  Timing { lead_in, tail, max_pause } = @settings.timing
+  var found = List<Stretch>(), tail_end: Int? = none
+  for time, is_speech in @tracks[speaker] {
+    if not is_speech { continue }
+    if tail_end is some(from) and from < time - lead_in <= from + max_pause {
+      found.push(Stretch { from, to: time - lead_in })
+    }
+
+    tail_end = time + 1 + tail
+  }
+
+  found
+}
+
+// The chunks that were waiting when this one arrived. Those of one tick arrive in their turn.
+fn Run.backlog(self, arrival: Origin) -> List<Origin> {
+  @output[arrival.time..].filter_map(origin => origin).filter(origin => {
+    origin.time < arrival.time or (origin.time == arrival.time and @onset(origin) < @onset(arrival))
+  })
+}
+
+// Whether a pause is on or under the line from `max_pause` with no backlog, to none at `catch_up`.
+fn Run.is_within_limit(self, pause: Int, backlog: Int) -> Bool {
+  max_pause = @settings.timing.max_pause
+  catch_up = @settings.catch_up.clamp(1, @settings.pool_chunks)
+  pause * catch_up + backlog * max_pause <= max_pause * catch_up
+}
+
+// Whether everything that comes before this chunk had been played by the time that it arrived.
+fn Run.is_live(self, arrival: Origin) -> Bool {
+  next = @output[arrival.time..].filter_map(origin => origin).first() else return true
+  (@onset(next), next.time) >= (@onset(arrival), arrival.time)
+}
+
+fn Run.check_pauses(self) {
+  for speaker in 0..@tracks.size {
+    for pause in @pauses(speaker) {
+      for time in pause.from..pause.to {
+        origin = Origin { speaker, time }
+        fits = @is_within_limit(time + 1 - pause.from, @backlog(origin).size)
+        expect @output.has(origin) == (fits or @is_live(origin))
+      }
+    }
+  }
+}
+
+fn Run.is_in_a_remark(self, time: Int) -> Bool {
+  any speaker in 0..@tracks.size {
+    @must_be_kept(speaker, time) or @pauses(speaker).any(pause => covers(pause, time))
+  }
+}
+
+// A remark starts as soon as the silence that came before it has been kept, up to the same limit.
+fn Run.check_gaps(self) {
+  for index, remark in @outcome.played {
+    free_from = if index == 0 { 0 } else { @outcome.played[index - 1].played.to }
+    var quiet_from = remark.spoken.from
+    while quiet_from > 0 and not @is_in_a_remark(quiet_from - 1) { quiet_from -= 1 }
+
+    for at in max(free_from, remark.spoken.from)..=remark.played.from {
+      backlog = @output[at..].count(entry => entry is some(origin) and origin.time <= at)
+      gap = at + 1 - free_from
+      waits = gap <= remark.spoken.from - quiet_from and @is_within_limit(gap, backlog)
+      expect waits == (at < remark.played.from)
+    }
+  }
+}
+
 fn Run.check_rules(self) {
   @check_turns()
   @check_list()
   @check_losses()
+  @check_pauses()
+  @check_gaps()
 }
 
 type Few = Int where 0 <= it <= 4
@@ -190,6 +276,23 @@ test "the rules hold while the pool fills and empties many times" {
   long.check_rules()
   expect long.outcome.lost.size > 10
   expect long.outcome.played.count(remark => remark.played.from == remark.spoken.from) > 10
+}
+
+test "the rules hold for a long pause behind each backlog" {
+  timing = Timing { lead_in: 0, tail: 0, max_pause: 10 }
+  settings = Settings { threshold: -20, timing, catch_up: 20, pool_chunks: 100 }
+  var kept = List<Int>()
+  for backlog in 1..=16 {
+    first = Track { is_speech: List.filled(30, true) }
+    bursts = [Burst { silence: 0, speech: backlog }, Burst { silence: 10, speech: 1 }]
+    tracks = [first, Track { is_speech: speech_of(bursts) }]
+    waited = run(tracks, Format { rate: 1050, encoding: :signed24 }, settings)
+    waited.check_rules()
+    kept.push(10 - waited.outcome.played[1].trimmed)
+  }
+
+  // The chunk that's playing counts as backlog, and so does what's been kept of the pause.
+  expect kept == [6, 6, 5, 5, 5, 4, 4, 4, 3, 3, 3, 2, 2, 2, 1, 1]
 }
 
 test "a short last chunk is padded, and an offset in it isn't taken for speech" {
