@@ -34,12 +34,13 @@ pub type Detector {
   claim @silent_ahead <= @is_speech.size and every i in 0..@silent_ahead { not @is_speech[i] }
   claim if @silent_ahead < @is_speech.size { @is_speech[@silent_ahead] }
   claim @is_speech.size == @delayed.size and @pool.capacity > @timing.lead_in
+  claim @pool.holds(@delayed)
 
 pub fn Detector.new(timing: Timing, chunk_bytes: Size) -> Detector {
   Detector {
     timing,
     pool: Pool(timing.reach() + 1, chunk_bytes),
-    delayed: Chain(),
+    delayed: Chain(id: 0),
     is_speech: Deque(),
     silent_ahead: 0,
     since_speech: none,

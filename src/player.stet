@@ -61,6 +61,9 @@ pub type Player {
   }
 
   claim every lost in @lost { lost.spoken.from < lost.spoken.to }
+  claim every i in 0..@queue.size {
+    @queue[i].chain.id == @retired + i and @pool.holds(@queue[i].chain)
+  }
 
 // No remark plays before it was spoken, or before all those that began earlier have finished.
 pub spec fn take_turns(remarks: [Played]) -> Bool {
@@ -130,11 +133,12 @@ fn Player.begin_remarks(edit self, heard: [Heard]) {
   beginning.sort_by(speaker => if heard[speaker].label is :lead_in(until) { until } else { 0 })
   for speaker in beginning {
     @is_talking[speaker] = true
-    @open.push(@retired + @queue.size)
+    number = @retired + @queue.size
+    @open.push(number)
     @queue.push_back(Remark {
       speaker,
       spoken: Stretch { from: @now, to: @now },
-      chain: Chain(),
+      chain: Chain(id: number),
       silence_before: @now - @heard_until,
     })
   }

@@ -1,5 +1,5 @@
 test "a full pool refuses a chunk until another is taken out" {
-  var pool = Pool(2, 2), ann = Chain(), bo = Chain(), out = [u8(0); 2]
+  var pool = Pool(2, 2), ann = Chain(0), bo = Chain(1), out = [u8(0); 2]
   expect pool.push(edit ann, "a1")
   expect pool.push(edit bo, "b1")
   expect not pool.push(edit bo, "b2")
@@ -18,7 +18,7 @@ type Step = push(Owner) | pop(Owner)
 type Capacity = Int where 0 <= it <= 6
 
 test "chains that share a pool behave like separate lists" (capacity: Capacity, steps: List<Step>) {
-  var pool = Pool(capacity, 4), chains = List.filled_by(3, _ => Chain())
+  var pool = Pool(capacity, 4), chains = List.filled_by(3, id => Chain(id))
   var model = List.filled(3, List<u32>()), out = [u8(0); 4]
   for number, step in steps {
     match step {
