@@ -15,7 +15,7 @@ pub data Timing {
 }
 
 // The longest silence that can lie inside a remark, and so how far a detector looks ahead.
-fn Timing.reach(self) -> Int { @tail + @max_pause + @lead_in }
+pub fn Timing.reach(self) -> Int { @tail + @max_pause + @lead_in }
 
 // A lead-in holds the number of chunks until its speech.
 pub type Label = speech | lead_in(Size) | tail | pause | idle
@@ -23,20 +23,63 @@ pub type Label = speech | lead_in(Size) | tail | pause | idle
 // Whether a chunk has to be played as it is. The others may be left out, to catch up.
 pub fn Label.is_protected(self) -> Bool { self is :speech | :lead_in(_) | :tail }
 
+pub spec data Sound { chunk: List<u8>, is_speech: Bool }
+
+// Whether there's speech in any of the chunks from `first` to `last`.
+spec fn has_speech(track: [Sound], first: Int, last: Int) -> Bool {
+  any time, sound in track { sound.is_speech and first <= time <= last }
+}
+
+// Whether a chunk has speech on both sides of it, with at most `longest` chunks between.
+spec fn is_between_speech(track: [Sound], time: Int, longest: Int) -> Bool {
+  any before, sound in track {
+    sound.is_speech and before < time and has_speech(track, time + 1, before + longest + 1)
+  }
+}
+
+// What each label means, in terms of the whole track.
+pub spec fn Label.fits(self, track: [Sound], time: Int, timing: Timing) -> Bool {
+  Timing { lead_in, tail, max_pause } = timing
+  if has_speech(track, time, time) { return self is :speech }
+  if has_speech(track, time, time + lead_in) {
+    :lead_in(until) = self else return false
+    return has_speech(track, time, time + until) and not has_speech(track, time, time + until - 1)
+  }
+
+  if has_speech(track, time - tail, time) { return self is :tail }
+  if is_between_speech(track, time, tail + max_pause + lead_in) { return self is :pause }
+  self is :idle
+}
+
 pub type Detector {
-  timing: Timing,
+  pub readonly timing: Timing,
   pool: Pool,
   delayed: Chain,
   is_speech: Deque<Bool>,  // For each delayed chunk, oldest first.
-  silent_ahead: Size,      // How many of those come before the first that's speech.
-  since_speech: Size?,     // The distance back from the oldest to the last speech that has left.
+  silent_ahead: Size,  // How many of those come before the first that's speech.
+  since_speech: Size?,  // The distance back from the oldest to the last speech that has left.
+  pub readonly track: ProofOnly<List<Sound>> = proof_only([]),  // All that has been pushed.
 }
   claim @silent_ahead <= @is_speech.size and every i in 0..@silent_ahead { not @is_speech[i] }
   claim if @silent_ahead < @is_speech.size { @is_speech[@silent_ahead] }
-  claim @is_speech.size == @delayed.size and @pool.capacity > @timing.lead_in
-  claim @pool.holds(@delayed)
+  claim @is_speech.size == @delayed.size and @pool.capacity == @timing.reach() + 1
+  claim @pool.holds(@delayed) and @delayed.size <= @track.size
+  claim every time in @popped()..@track.size {
+    @delayed.chunks[time - @popped()] == @track[time].chunk
+      and @is_speech[time - @popped()] == @track[time].is_speech
+  }
+  claim if @since_speech is some(since) {
+    0 < since <= @popped() and @track[@popped() - since].is_speech
+  }
+  claim every time in 0..@popped() {
+    if @track[time].is_speech { @since_speech is some(since) and time <= @popped() - since }
+  }
+
+pub spec fn Detector.popped(self) -> Int { @track.size - @delayed.size }
 
 pub fn Detector.new(timing: Timing, chunk_bytes: Size) -> Detector {
+  claim result.timing == timing and result.track == []
+
   Detector {
     timing,
     pool: Pool(timing.reach() + 1, chunk_bytes),
@@ -49,7 +92,7 @@ pub fn Detector.new(timing: Timing, chunk_bytes: Size) -> Detector {
 
 // A full detector has seen far enough ahead to label its oldest chunk.
 pub fn Detector.is_full(self) -> Bool {
-  claim if result { @is_speech.size > @timing.lead_in }
+  claim if result { @track.size > @popped() + @timing.reach() }
 
   @delayed.size == @pool.capacity
 }
@@ -57,9 +100,12 @@ pub fn Detector.is_full(self) -> Bool {
 pub fn Detector.is_empty(self) -> Bool { @delayed.size == 0 }
 
 pub fn Detector.push(edit self, chunk: [u8], is_speech: Bool) {
+  claim @track == old @track + [Sound { chunk, is_speech }] and @popped() == old @popped()
+
   if not @pool.push(edit @delayed, chunk) { panic("a full detector is popped before it's pushed") }
   if not is_speech and @silent_ahead == @is_speech.size { @silent_ahead += 1 }
   @is_speech.push_back(is_speech)
+  @track = proof_only(@track + [Sound { chunk, is_speech }])
 }
 
 // Moves the oldest chunk into `out`, and returns its label. Call this when the detector is full, or
@@ -67,11 +113,19 @@ pub fn Detector.push(edit self, chunk: [u8], is_speech: Bool) {
 pub fn Detector.pop(edit self, edit out: [u8]) -> Label {
   require not @is_empty()
 
+  spec time = old @popped()
+  claim @popped() == time + 1 and out == @track[time].chunk
+  claim result.fits(@track, time, @timing)
   claim (result is :speech) == old @is_speech[0]
 
   // A first syllable is never cut off.
   claim every i in 0..old @is_speech.size {
     if i <= @timing.lead_in and (old self).is_speech[i] { result is :speech | :lead_in(_) }
+  }
+
+  // Nor is a last one.
+  claim every earlier in 0..time {
+    if time - earlier <= @timing.tail and @track[earlier].is_speech { result is not :pause | :idle }
   }
 
   @pool.pop(edit @delayed, edit out)
