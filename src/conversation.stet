@@ -21,6 +21,7 @@ pub type Conversation {
   player: Player,
   scratch: List<u8>,  // Room for one chunk.
 }
+  claim @player.is_ready()
 
 pub fn Conversation.new(speakers: Size, format: Format, settings: Settings) -> Conversation {
   require speakers > 0

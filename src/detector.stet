@@ -23,6 +23,11 @@ pub type Label = speech | lead_in(Size) | tail | pause | idle
 // Whether a chunk has to be played as it is. The others may be left out, to catch up.
 pub fn Label.is_protected(self) -> Bool { self is :speech | :lead_in(_) | :tail }
 
+// For a remark's first chunk, this is how far off its speech is.
+pub fn Label.until_speech(self) -> Size {
+  if self is :lead_in(until) { until } else { 0 }
+}
+
 pub spec data Sound { chunk: List<u8>, is_speech: Bool }
 
 // Whether there's speech in any of the chunks from `first` to `last`.

@@ -65,6 +65,28 @@ pub type Player {
     @queue[i].chain.id == @retired + i and @pool.holds(@queue[i].chain)
   }
 
+  claim @pool.used == @queue.items().sum(remark => remark.chain.size)
+  claim @pace.catch_up <= @pool.capacity and @pool.capacity > 0
+
+  // Each speaker who's talking has exactly one open remark.
+  claim every number in @open { @retired <= number < @retired + @queue.size }
+  claim every j in 0..@open.size {
+    every i in 0..j {
+      @open[i] < @open[j]
+        and @queue[@open[i] - @retired].speaker != @queue[@open[j] - @retired].speaker
+    }
+  }
+  claim every i in 0..@queue.size { @queue[i].speaker < @is_talking.size }
+  claim every number in @open { @is_talking[@queue[number - @retired].speaker] }
+  claim every speaker, is_talking in @is_talking {
+    if is_talking {
+      any number in @open { @queue[number - @retired].speaker == speaker }
+    }
+  }
+
+// What's true between ticks: there's a slot for the next chunk of the remark whose turn it is.
+pub spec fn Player.is_ready(self) -> Bool { @pool.used < @pool.capacity }
+
 // No remark plays before it was spoken, or before all those that began earlier have finished.
 pub spec fn take_turns(remarks: [Played]) -> Bool {
   every i, remark in remarks {
@@ -77,6 +99,8 @@ pub spec fn take_turns(remarks: [Played]) -> Bool {
 pub fn Player.new(speakers: Size, take pool: Pool, pace: Pace, silent_byte: u8) -> Player {
   require pool.capacity > 0, pool.used == 0
 
+  claim result.is_ready()
+
   // Pauses have to be gone by the time that a small pool is full, or they would push speech out.
   fitted = Pace { ..pace, catch_up: min(pace.catch_up, pool.capacity) }
   Player { silent_byte, pace: fitted, pool, is_talking: List.filled(speakers, false) }
@@ -88,6 +112,9 @@ pub fn Player.backlog(self) -> Size { @pool.used }
 // Hears a chunk from each speaker, and fills `out` with the next chunk of the output.
 pub fn Player.tick(edit self, heard: [Heard], edit out: [u8]) {
   require heard.size == @is_talking.size
+  proved require @is_ready()
+
+  claim @is_ready()
 
   @end_remarks(heard)
   @begin_remarks(heard)
@@ -95,7 +122,13 @@ pub fn Player.tick(edit self, heard: [Heard], edit out: [u8]) {
 
   // The oldest remark stores first. Playing a chunk leaves a slot for it, so a full pool never
   // breaks into the remark that's playing.
-  for position in 0..@open.size { @store(@open[position] - @retired, heard) }
+  for position in 0..@open.size {
+    invariant if @queue.size > 0 and @queue[0].chain.size == 0 {
+      position == 0 and @open.first() == @retired and @pool.used < @pool.capacity
+    }
+
+    @store(@open[position] - @retired, heard)
+  }
 
   @play(edit out)
   @now += 1
@@ -109,6 +142,7 @@ pub fn Player.finish(take self) -> Outcome {
   claim take_turns(result.played)
 
   @open.clear()
+  @is_talking.fill(false)
   @retire_finished()
   Outcome { played: @played, lost: @lost }
 }
@@ -124,28 +158,67 @@ fn Player.end_remarks(edit self, heard: [Heard]) {
 }
 
 fn Player.begin_remarks(edit self, heard: [Heard]) {
+  beginning = beginners(heard, @is_talking)
+  for done, speaker in beginning {
+    invariant every i in done..beginning.size { not @is_talking[beginning[i]] }
+
+    @begin_remark(speaker)
+  }
+}
+
+// Returns the speakers who begin a remark in this tick, in the order that they'll be played.
+fn beginners(heard: [Heard], is_talking: [Bool]) -> List<Size> {
+  require heard.size == is_talking.size
+
+  claim every speaker in result { speaker < heard.size }
+  claim every speaker, each in heard {
+    result.has(speaker) == (each.label is not :idle and not is_talking[speaker])
+  }
+
+  claim every j in 0..result.size {
+    every i in 0..j { goes_first(heard, result[i], result[j]) }
+  }
+
   var beginning = List<Size>()
   for speaker, each in heard {
-    if each.label is not :idle and not @is_talking[speaker] { beginning.push(speaker) }
+    invariant every j, later in beginning {
+      later < speaker and every i in 0..j { beginning[i] < later }
+    }
+
+    if each.label is not :idle and not is_talking[speaker] { beginning.push(speaker) }
   }
 
   // The start of the tracks cuts lead-ins short, so there the speech decides who began first.
-  beginning.sort_by(speaker => if heard[speaker].label is :lead_in(until) { until } else { 0 })
-  for speaker in beginning {
-    @is_talking[speaker] = true
-    number = @retired + @queue.size
-    @open.push(number)
-    @queue.push_back(Remark {
-      speaker,
-      spoken: Stretch { from: @now, to: @now },
-      chain: Chain(id: number),
-      silence_before: @now - @heard_until,
-    })
-  }
+  beginning.sort_by(speaker => heard[speaker].label.until_speech())
+  beginning
+}
+
+spec fn goes_first(heard: [Heard], speaker: Size, other: Size) -> Bool {
+  require speaker < heard.size, other < heard.size
+
+  (heard[speaker].label.until_speech(), speaker) < (heard[other].label.until_speech(), other)
+}
+
+fn Player.begin_remark(edit self, speaker: Size) {
+  proved require speaker < @is_talking.size and not @is_talking[speaker]
+
+  claim @is_talking == (old @is_talking).with_item_at(speaker, true)
+
+  @is_talking[speaker] = true
+  number = @retired + @queue.size
+  @open.push(number)
+  @queue.push_back(Remark {
+    speaker,
+    spoken: Stretch { from: @now, to: @now },
+    chain: Chain(id: number),
+    silence_before: @now - @heard_until,
+  })
 }
 
 // Removes the remarks at the front of the queue that have ended and have nothing left to play.
 fn Player.retire_finished(edit self) {
+  claim if @queue.size > 0 { @queue[0].chain.size > 0 or @open.first() == @retired }
+
   while @queue.first() is some(first) and first.chain.size == 0 and @open.first() != @retired {
     if @playing_since.take() is some(from) {
       played = Stretch { from, to: @now }
@@ -215,6 +288,11 @@ fn Player.is_next_due(self) -> Bool {
 }
 
 fn Player.play(edit self, edit out: [u8]) {
+  // A remark never runs dry while it's playing.
+  proved require if @queue.size > 0 { @queue[0].chain.size > 0 }
+
+  claim @pool.used < @pool.capacity
+
   if @playing_since is none and @is_next_due() { @playing_since = @now }
   if @playing_since is none {
     out.fill(@silent_byte)

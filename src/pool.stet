@@ -126,7 +126,7 @@ fn write_slot(edit bytes: [u8], slot: Size, chunk: [u8]) {
 // Moves a chain's first chunk into `out`, and frees its slot.
 pub fn Pool.pop(edit self, edit chain: Chain, edit out: [u8]) {
   require chain.size > 0, out.size == @chunk_bytes
-  proved require @holds(chain)
+  proved require chain.size > 0, @holds(chain)
 
   claim @holds(chain) and chain.id == old chain.id
   claim out == (old chain.chunks)[0] and chain.chunks == (old chain.chunks)[1..]
