@@ -4,6 +4,7 @@
 // that belong to a remark to that remark's chain, and plays one chunk from the oldest remark.
 
 import ./detector { Label }
+import ./history { Fate, Piece }
 import ./pace { Pace }
 import ./pool { Chain, Pool }
 
@@ -42,6 +43,7 @@ pub type Player {
   heard_until: Size = 0,  // The end of the last chunk of a remark that was heard.
   played: List<Played> = [],
   lost: List<Lost> = [],
+  pub readonly tracks: ProofOnly<List<List<Piece>>>,  // All that it has heard from each speaker.
 }
   claim take_turns(@played)
   claim every done in @played { done.played.to <= (@playing_since else @now) }
@@ -84,8 +86,24 @@ pub type Player {
     }
   }
 
-// What's true between ticks: there's a slot for the next chunk of the remark whose turn it is.
-pub spec fn Player.is_ready(self) -> Bool { @pool.used < @pool.capacity }
+  // What became of each chunk.
+  claim @tracks.size == @is_talking.size
+  claim every track in @tracks {
+    every piece in track { piece.is_fair() }
+  }
+  claim history.lists_losses(@lost, @tracks) and history.are_apart(@lost)
+
+// What's true between ticks. There's a slot for the next chunk of the remark whose turn it is, and
+// every chunk so far has met its fate.
+pub spec fn Player.is_ready(self) -> Bool {
+  @pool.used < @pool.capacity and every track in @tracks { track.size == @now }
+}
+
+// Whether `after` is `before` with one more piece, which is what was heard.
+pub spec fn adds(before: [Piece], after: [Piece], heard: Heard) -> Bool {
+  after.last() is some(last)
+    and after == before + [Piece { label: heard.label, chunk: heard.chunk, fate: last.fate }]
+}
 
 // No remark plays before it was spoken, or before all those that began earlier have finished.
 pub spec fn take_turns(remarks: [Played]) -> Bool {
@@ -100,10 +118,17 @@ pub fn Player.new(speakers: Size, take pool: Pool, pace: Pace, silent_byte: u8) 
   require pool.capacity > 0, pool.used == 0
 
   claim result.is_ready()
+  claim result.tracks.size == speakers and every track in result.tracks { track == [] }
 
   // Pauses have to be gone by the time that a small pool is full, or they would push speech out.
   fitted = Pace { ..pace, catch_up: min(pace.catch_up, pool.capacity) }
-  Player { silent_byte, pace: fitted, pool, is_talking: List.filled(speakers, false) }
+  Player {
+    silent_byte,
+    pace: fitted,
+    pool,
+    is_talking: List.filled(speakers, false),
+    tracks: proof_only(range_list(0, speakers).map(_ => [])),
+  }
 }
 
 // The number of chunks that are waiting to be played.
@@ -116,6 +141,16 @@ pub fn Player.tick(edit self, heard: [Heard], edit out: [u8]) {
 
   claim @is_ready()
 
+  // Nobody's chunk is passed over, and what became of earlier ones never changes.
+  claim @tracks.size == heard.size
+  claim every speaker, each in heard { adds((old @tracks)[speaker], @tracks[speaker], each) }
+
+  // If any was lost, the pool was full until this tick's chunk was played.
+  claim every track in @tracks {
+    if track[old @now].fate is :lost { @pool.used == @pool.capacity - 1 }
+  }
+
+  @note_idle(proof_only(heard))
   @end_remarks(heard)
   @begin_remarks(heard)
   @retire_finished()
@@ -125,6 +160,19 @@ pub fn Player.tick(edit self, heard: [Heard], edit out: [u8]) {
   for position in 0..@open.size {
     invariant if @queue.size > 0 and @queue[0].chain.size == 0 {
       position == 0 and @open.first() == @retired and @pool.used < @pool.capacity
+    }
+
+    invariant every i in position..@open.size {
+      @tracks[@speaker_of(@open[i])] == (old @tracks)[@speaker_of(@open[i])]
+    }
+
+    invariant every speaker, each in heard {
+      adds((old @tracks)[speaker], @tracks[speaker], each)
+        or any i in position..@open.size { @speaker_of(@open[i]) == speaker }
+    }
+
+    invariant every track in @tracks {
+      if track.size > @now and track[@now].fate is :lost { @pool.used == @pool.capacity }
     }
 
     @store(@open[position] - @retired, heard)
@@ -147,8 +195,47 @@ pub fn Player.finish(take self) -> Outcome {
   Outcome { played: @played, lost: @lost }
 }
 
+spec fn Player.speaker_of(self, number: Size) -> Size {
+  require @retired <= number < @retired + @queue.size
+
+  @queue[number - @retired].speaker
+}
+
+// Adds the chunks that belong to no remark to their tracks. This is only for proofs.
+fn Player.note_idle(edit self, heard: ProofOnly<List<Heard>>) {
+  proved require heard.size == @tracks.size
+
+  claim every speaker, each in heard {
+    spec before = (old @tracks)[speaker]
+    if each.label is :idle {
+      adds(before, @tracks[speaker], each)
+    } else {
+      @tracks[speaker] == before
+    }
+  }
+
+  @tracks = proof_only(
+    range_list(0, heard.size).map(speaker => {
+      Heard { label, chunk } = heard[speaker]
+      if label is :idle {
+        @tracks[speaker] + [Piece { label, chunk, fate: :ignored }]
+      } else {
+        @tracks[speaker]
+      }
+    })
+  )
+}
+
 fn Player.end_remarks(edit self, heard: [Heard]) {
+  proved require heard.size == @is_talking.size
+
+  claim every speaker, each in heard {
+    @is_talking[speaker] == ((old @is_talking)[speaker] and each.label is not :idle)
+  }
+
   for position in reverse 0..@open.size {
+    invariant every i in position..@open.size { heard[@speaker_of(@open[i])].label is not :idle }
+
     speaker = @queue[@open[position] - @retired].speaker
     if heard[speaker].label is :idle {
       @open.remove(position)
@@ -158,6 +245,10 @@ fn Player.end_remarks(edit self, heard: [Heard]) {
 }
 
 fn Player.begin_remarks(edit self, heard: [Heard]) {
+  claim every speaker, each in heard {
+    @is_talking[speaker] == ((old @is_talking)[speaker] or each.label is not :idle)
+  }
+
   beginning = beginners(heard, @is_talking)
   for done, speaker in beginning {
     invariant every i in done..beginning.size { not @is_talking[beginning[i]] }
@@ -245,6 +336,20 @@ fn Player.store(edit self, index: Size, heard: [Heard]) {
   spec is_protected = heard[speaker].label is not :pause | :idle
   spec has_room = old @pool.used < old @pool.capacity
 
+  proved require heard[speaker].label is not :idle, @tracks[speaker].size == @now
+  proved require if index == 0 and @queue[0].chain.size == 0 { has_room }
+
+  claim adds((old @tracks)[speaker], @tracks[speaker], heard[speaker])
+  claim every other, track in @tracks { other == speaker or track == (old @tracks)[other] }
+  claim if @tracks[speaker][@now].fate is :lost { not has_room }
+  claim @pool.used >= old @pool.used and @queue.size == old @queue.size
+  claim every i in 0..@queue.size {
+    @queue[i].speaker == (old @queue)[i].speaker
+      and @queue[i].chain.size >= (old @queue)[i].chain.size
+  }
+
+  claim if index == 0 { @queue[0].chain.size > 0 }
+
   // Speech, lead-ins and tails are never trimmed.
   claim if is_protected and has_room {
     @queue[index].chain.size == old @queue[index].chain.size + 1
@@ -265,19 +370,39 @@ fn Player.store(edit self, index: Size, heard: [Heard]) {
 
   // A remark that has caught up with its speaker can't get any further ahead.
   has_caught_up = index == 0 and remark.chain.size == 0
+  var fate = Fate.kept
   if remark.pause_size > @pace.pause_limit(@pool.used) and not has_caught_up {
+    fate = :trimmed
     remark.trimmed += 1
-    return
+  } else if not @pool.push(edit remark.chain, latest.chunk) {
+    fate = :lost
+    remark.last_loss = list_loss(edit @lost, remark.last_loss, remark.speaker, @now)
   }
 
-  if @pool.push(edit remark.chain, latest.chunk) { return }
+  spec piece = Piece { label: latest.label, chunk: latest.chunk, fate }
+  @tracks = proof_only(@tracks.with_item_at(speaker, @tracks[speaker] + [piece]))
+}
 
-  if remark.last_loss is some(loss) and @lost[loss].spoken.to == @now {
-    @lost[loss].spoken.to += 1
-  } else {
-    remark.last_loss = @lost.size
-    @lost.push(Lost { speaker: remark.speaker, spoken: Stretch { from: @now, to: @now + 1 } })
+// Lists one chunk as lost, as part of the speaker's `last` loss if it follows on from that. Returns
+// the index of its entry.
+fn list_loss(edit losses: List<Lost>, last: Size?, speaker: Size, now: Size) -> Size {
+  proved require if last is some(index) { index < losses.size and losses[index].speaker == speaker }
+  proved require every loss in losses { loss.spoken.from < loss.spoken.to }
+
+  claim every who: Size {
+    every time: Size {
+      history.is_listed(losses, who, time)
+        == (history.is_listed(old losses, who, time) or (who == speaker and time == now))
+    }
   }
+
+  if last is some(index) and losses[index].spoken.to == now {
+    losses[index].spoken.to += 1
+    return index
+  }
+
+  losses.push(Lost { speaker, spoken: Stretch { from: now, to: now + 1 } })
+  losses.size - 1
 }
 
 // A silence that came before the next remark is a pause too, and is kept up to the same limit.
