@@ -2,7 +2,7 @@
 // and none of it is built. A speaker's track has a piece for each tick.
 
 import ./detector { Label }
-import ./player { Lost }
+import ./player { Lost, Played, Stretch }
 
 pub type Fate = kept | trimmed | lost | ignored
 
@@ -39,6 +39,52 @@ pub spec fn are_apart(losses: [Lost]) -> Bool {
   every j, later in losses {
     every i in 0..j {
       losses[i].speaker != later.speaker or losses[i].spoken.to <= later.spoken.from
+    }
+  }
+}
+
+// The stretch starts where a remark does, and has nothing from outside that remark.
+pub spec fn starts_remark(track: [Piece], spoken: Stretch) -> Bool {
+  spoken.from <= spoken.to <= track.size
+    and (spoken.from == 0 or track[spoken.from - 1].label is :idle)
+    and every time in spoken.from..spoken.to { track[time].label is not :idle }
+}
+
+pub spec fn is_whole_remark(track: [Piece], spoken: Stretch) -> Bool {
+  starts_remark(track, spoken)
+    and spoken.from < spoken.to < track.size
+    and track[spoken.to].label is :idle
+}
+
+// The chunks that were kept, in the order that they were spoken.
+pub spec fn kept_sound(pieces: [Piece]) -> List<List<u8>> {
+  opaque
+
+  claim result.size == pieces.count(piece => piece.fate is :kept)
+
+  pieces.filter(piece => piece.fate is :kept).map(piece => piece.chunk)
+}
+
+pub proof fn one_more_piece(pieces: [Piece], last: Piece) {
+  spec added = if last.fate is :kept { [last.chunk] } else { [] }
+  claim kept_sound(pieces + [last]) == kept_sound(pieces) + added
+}
+
+pub spec fn is_in_a_row(rows: [Played], speaker: Int, time: Int) -> Bool {
+  any row in rows {
+    row.speaker == speaker and row.spoken.from <= time < row.spoken.to
+  }
+}
+
+// Every remark is played or listed as lost: so is each chunk of its speech, lead-ins and tails.
+pub spec fn leaves_nothing_out(rows: [Played], losses: [Lost], tracks: [List<Piece>]) -> Bool {
+  every speaker, track in tracks {
+    every time, piece in track {
+      piece.is_fair() and match piece.fate {
+        :kept => is_in_a_row(rows, speaker, time)
+        :lost => is_listed(losses, speaker, time)
+        :trimmed | :ignored => true
+      }
     }
   }
 }

@@ -11,6 +11,8 @@ import ./pool { Chain, Pool }
 // One speaker's chunk for this tick.
 pub data Heard { label: Label, chunk: List<u8> }
 
+const nothing = Heard { label: :idle, chunk: [] }
+
 // The chunks from `from` up to, but not including, `to`.
 pub data Stretch { from: Size, to: Size }
 
@@ -18,7 +20,11 @@ pub data Played { speaker: Size, spoken: Stretch, played: Stretch, trimmed: Size
 pub data Lost { speaker: Size, spoken: Stretch }
 
 // What became of the remarks. One that was lost entirely is only in `lost`.
-pub data Outcome { played: List<Played>, lost: List<Lost> }
+pub data Outcome {
+  played: List<Played>,
+  lost: List<Lost>,
+  tracks: ProofOnly<List<List<Piece>>> = proof_only([]),
+}
 
 type Remark {
   speaker: Size,
@@ -93,16 +99,59 @@ pub type Player {
   }
   claim history.lists_losses(@lost, @tracks) and history.are_apart(@lost)
 
+  // Each remark is a whole run of its speaker's track, and each chunk that's kept is in one.
+  claim every speaker, track in @tracks {
+    @is_talking[speaker] or track.size == 0 or track[track.size - 1].label is :idle
+  }
+  claim every i in 0..@queue.size {
+    spec (track, spoken) = (@tracks[@queue[i].speaker], @queue[i].spoken)
+    if @open.has(@retired + i) {
+      history.starts_remark(track, spoken) and spoken.to == track.size
+    } else {
+      history.is_whole_remark(track, spoken)
+    }
+  }
+  claim every row in @played {
+    row.speaker < @tracks.size and history.is_whole_remark(@tracks[row.speaker], row.spoken)
+  }
+  claim every speaker, track in @tracks {
+    every time, piece in track {
+      if piece.fate is :kept {
+        history.is_in_a_row(@played, speaker, time) or is_queued(@queue, speaker, time)
+      }
+    }
+  }
+
+  // A waiting remark's chain has just what was kept of it.
+  claim every i in 0..@queue.size {
+    if i > 0 or @playing_since is none {
+      @queue[i].chain.chunks == history.kept_sound(@queue[i].pieces(@tracks))
+    }
+  }
+
+spec fn Remark.pieces(self, tracks: [List<Piece>]) -> [Piece] {
+  require @speaker < tracks.size, @spoken.from <= @spoken.to <= tracks[@speaker].size
+
+  tracks[@speaker][@spoken.from..@spoken.to]
+}
+
+spec fn is_queued(queue: Deque<Remark>, speaker: Int, time: Int) -> Bool {
+  any i in 0..queue.size {
+    queue[i].speaker == speaker and queue[i].spoken.from <= time < queue[i].spoken.to
+  }
+}
+
 // What's true between ticks. There's a slot for the next chunk of the remark whose turn it is, and
 // every chunk so far has met its fate.
 pub spec fn Player.is_ready(self) -> Bool {
-  @pool.used < @pool.capacity and every track in @tracks { track.size == @now }
+  @pool.used < @pool.capacity
+    and (every track in @tracks { track.size == @now })
+    and every i in 0..@queue.size { @queue[i].spoken.from < @now }
 }
 
 // Whether `after` is `before` with one more piece, which is what was heard.
 pub spec fn adds(before: [Piece], after: [Piece], heard: Heard) -> Bool {
-  after.last() is some(last)
-    and after == before + [Piece { label: heard.label, chunk: heard.chunk, fate: last.fate }]
+  after.last() is some(last) and after == before + [heard.piece(last.fate)]
 }
 
 // No remark plays before it was spoken, or before all those that began earlier have finished.
@@ -150,7 +199,6 @@ pub fn Player.tick(edit self, heard: [Heard], edit out: [u8]) {
     if track[old @now].fate is :lost { @pool.used == @pool.capacity - 1 }
   }
 
-  @note_idle(proof_only(heard))
   @end_remarks(heard)
   @begin_remarks(heard)
   @retire_finished()
@@ -186,13 +234,17 @@ pub fn Player.tick(edit self, heard: [Heard], edit out: [u8]) {
 // Ends any remarks that are still open. The backlog has to have been played.
 pub fn Player.finish(take self) -> Outcome {
   require @backlog() == 0
+  proved require @is_ready()
 
   claim take_turns(result.played)
+  claim result.tracks.size == @tracks.size
+  claim every speaker, track in @tracks { adds(track, result.tracks[speaker], nothing) }
+  claim history.leaves_nothing_out(result.played, result.lost, result.tracks)
 
-  @open.clear()
-  @is_talking.fill(false)
+  @end_remarks(List.filled(@is_talking.size, nothing))
   @retire_finished()
-  Outcome { played: @played, lost: @lost }
+  prove @queue.size == 0
+  Outcome { played: @played, lost: @lost, tracks: @tracks }
 }
 
 spec fn Player.speaker_of(self, number: Size) -> Size {
@@ -201,50 +253,57 @@ spec fn Player.speaker_of(self, number: Size) -> Size {
   @queue[number - @retired].speaker
 }
 
-// Adds the chunks that belong to no remark to their tracks. This is only for proofs.
-fn Player.note_idle(edit self, heard: ProofOnly<List<Heard>>) {
-  proved require heard.size == @tracks.size
+// Returns the tracks with the chunks of those who were idle, and still are.
+spec fn with_idle(tracks: [List<Piece>], heard: [Heard], is_talking: [Bool]) -> List<List<Piece>> {
+  require tracks.size == heard.size, is_talking.size == heard.size
+
+  range_list(0, heard.size).map(speaker => {
+    is_idle = heard[speaker].label is :idle and not is_talking[speaker]
+    if is_idle { tracks[speaker] + [heard[speaker].piece(:ignored)] } else { tracks[speaker] }
+  })
+}
+
+spec fn Heard.piece(self, fate: Fate) -> Piece { Piece { label: @label, chunk: @chunk, fate } }
+
+fn Player.end_remarks(edit self, heard: [Heard]) {
+  proved require heard.size == @tracks.size, @is_ready()
 
   claim every speaker, each in heard {
-    spec before = (old @tracks)[speaker]
     if each.label is :idle {
-      adds(before, @tracks[speaker], each)
+      adds((old @tracks)[speaker], @tracks[speaker], each) and not @is_talking[speaker]
     } else {
-      @tracks[speaker] == before
+      @tracks[speaker] == (old @tracks)[speaker]
     }
   }
 
-  @tracks = proof_only(
-    range_list(0, heard.size).map(speaker => {
-      Heard { label, chunk } = heard[speaker]
-      if label is :idle {
-        @tracks[speaker] + [Piece { label, chunk, fate: :ignored }]
-      } else {
-        @tracks[speaker]
-      }
-    })
-  )
-}
-
-fn Player.end_remarks(edit self, heard: [Heard]) {
-  proved require heard.size == @is_talking.size
-
-  claim every speaker, each in heard {
-    @is_talking[speaker] == ((old @is_talking)[speaker] and each.label is not :idle)
-  }
-
+  @tracks = proof_only(with_idle(@tracks, heard, @is_talking))
   for position in reverse 0..@open.size {
     invariant every i in position..@open.size { heard[@speaker_of(@open[i])].label is not :idle }
+    invariant every speaker, each in heard {
+      if each.label is :idle and not @is_talking[speaker] {
+        adds((old @tracks)[speaker], @tracks[speaker], each)
+      } else {
+        @tracks[speaker] == (old @tracks)[speaker]
+      }
+    }
 
     speaker = @queue[@open[position] - @retired].speaker
     if heard[speaker].label is :idle {
       @open.remove(position)
       @is_talking[speaker] = false
+      @tracks = proof_only(
+        @tracks.with_item_at(speaker, @tracks[speaker] + [heard[speaker].piece(:ignored)])
+      )
     }
   }
 }
 
 fn Player.begin_remarks(edit self, heard: [Heard]) {
+  proved require heard.size == @tracks.size
+  proved require every speaker, each in heard {
+    each.label is :idle or @tracks[speaker].size == @now
+  }
+
   claim every speaker, each in heard {
     @is_talking[speaker] == ((old @is_talking)[speaker] or each.label is not :idle)
   }
@@ -292,6 +351,7 @@ spec fn goes_first(heard: [Heard], speaker: Size, other: Size) -> Bool {
 
 fn Player.begin_remark(edit self, speaker: Size) {
   proved require speaker < @is_talking.size and not @is_talking[speaker]
+  proved require @tracks[speaker].size == @now
 
   claim @is_talking == (old @is_talking).with_item_at(speaker, true)
 
@@ -311,20 +371,25 @@ fn Player.retire_finished(edit self) {
   claim if @queue.size > 0 { @queue[0].chain.size > 0 or @open.first() == @retired }
 
   while @queue.first() is some(first) and first.chain.size == 0 and @open.first() != @retired {
-    if @playing_since.take() is some(from) {
-      played = Stretch { from, to: @now }
-      @played.push(Played {
-        speaker: first.speaker,
-        spoken: first.spoken,
-        played,
-        trimmed: first.trimmed,
-      })
-    }
+    @retire_first()
+  }
+}
 
-    spec before = @queue
-    _ = @queue.pop_front()
-    prove every i in 0..@queue.size { @queue[i].spoken == before[i + 1].spoken }
-    @retired += 1
+fn Player.retire_first(edit self) {
+  proved require @queue.size > 0 and @queue[0].chain.size == 0 and not @open.has(@retired)
+
+  spec before = @queue
+  first = @queue.pop_front() else panic("the queue isn't empty")
+  prove every i in 1..before.size { @queue[i - 1] == before[i] }
+  @retired += 1
+  if @playing_since.take() is some(from) {
+    played = Stretch { from, to: @now }
+    @played.push(Played {
+      speaker: first.speaker,
+      spoken: first.spoken,
+      played,
+      trimmed: first.trimmed,
+    })
   }
 }
 
@@ -337,6 +402,7 @@ fn Player.store(edit self, index: Size, heard: [Heard]) {
   spec has_room = old @pool.used < old @pool.capacity
 
   proved require heard[speaker].label is not :idle, @tracks[speaker].size == @now
+  proved require @open.has(@retired + index)
   proved require if index == 0 and @queue[0].chain.size == 0 { has_room }
 
   claim adds((old @tracks)[speaker], @tracks[speaker], heard[speaker])
@@ -379,8 +445,15 @@ fn Player.store(edit self, index: Size, heard: [Heard]) {
     remark.last_loss = list_loss(edit @lost, remark.last_loss, remark.speaker, @now)
   }
 
-  spec piece = Piece { label: latest.label, chunk: latest.chunk, fate }
-  @tracks = proof_only(@tracks.with_item_at(speaker, @tracks[speaker] + [piece]))
+  @tracks = proof_only(@tracks.with_item_at(speaker, @tracks[speaker] + [latest.piece(fate)]))
+  prove identical(@queue.items(), (old @queue).items().with_item_at(index, @queue[index]))
+  prove every i in 0..@queue.size {
+    i == index or @queue[i].pieces(@tracks) == (old @queue)[i].pieces(old @tracks)
+  }
+
+  spec earlier = (old @queue)[index].pieces(old @tracks)
+  prove @queue[index].pieces(@tracks) == earlier + [latest.piece(fate)]
+  proof history.one_more_piece(earlier, latest.piece(fate))
 }
 
 // Lists one chunk as lost, as part of the speaker's `last` loss if it follows on from that. Returns
