@@ -88,3 +88,74 @@ pub spec fn leaves_nothing_out(rows: [Played], losses: [Lost], tracks: [List<Pie
     }
   }
 }
+
+// Where a row says that its remark was played, the output has just what was kept of that remark.
+pub spec fn is_true(row: Played, track: [Piece], output: [List<u8>]) -> Bool {
+  opaque
+
+  Played { spoken, played, .. } = row
+  if not (spoken.from < spoken.to <= track.size and played.from < played.to <= output.size) {
+    return false
+  }
+
+  pieces = track[spoken.from..spoken.to]
+  output[played.from..played.to] == kept_sound(pieces) and row.trimmed == count_trimmed(pieces)
+}
+
+pub spec fn count_trimmed(pieces: [Piece]) -> Int { pieces.count(piece => piece.fate is :trimmed) }
+
+pub proof fn stays_true(
+  row: Played,
+  track: [Piece],
+  output: [List<u8>],
+  more: [Piece],
+  longer: [List<u8>],
+) {
+  require is_true(row, track, output), track.is_prefix_of(more), output.is_prefix_of(longer)
+
+  about is_true(row, track, output), is_true(row, more, longer)
+
+  claim is_true(row, more, longer)
+
+  unfold is_true(row, track, output)
+  prove more[row.spoken.from..row.spoken.to] == track[row.spoken.from..row.spoken.to]
+}
+
+// Nothing is played that the list doesn't mention.
+pub spec fn is_silent_between(rows: [Played], output: [List<u8>], silent_byte: u8) -> Bool {
+  every at, chunk in output {
+    (every byte in chunk { byte == silent_byte })
+      or any row in rows { row.played.from <= at < row.played.to }
+  }
+}
+
+// A remark's spoken length is its played, trimmed and lost lengths together.
+pub spec fn adds_up(row: Played, losses: [Lost]) -> Bool {
+  Played { speaker, spoken, played, trimmed } = row
+  lost = range_list(spoken.from, spoken.to).count(time => is_listed(losses, speaker, time))
+  spoken.to - spoken.from == played.to - played.from + trimmed + lost
+}
+
+pub proof fn a_true_row_adds_up(
+  row: Played,
+  losses: [Lost],
+  tracks: [List<Piece>],
+  output: [List<u8>],
+) {
+  require row.speaker < tracks.size, lists_losses(losses, tracks)
+
+  spec track = tracks[row.speaker]
+
+  require is_true(row, track, output),
+    is_whole_remark(track, row.spoken),
+    every piece in track { piece.is_fair() }
+
+  claim adds_up(row, losses)
+
+  unfold is_true(row, track, output)
+  prove every to in row.spoken.from..row.spoken.to + 1 {
+    spec pieces = track[row.spoken.from..to]
+    spec lost = range_list(row.spoken.from, to).count(time => is_listed(losses, row.speaker, time))
+    pieces.size == kept_sound(pieces).size + count_trimmed(pieces) + lost
+  }
+}

@@ -24,6 +24,7 @@ pub data Outcome {
   played: List<Played>,
   lost: List<Lost>,
   tracks: ProofOnly<List<List<Piece>>> = proof_only([]),
+  output: ProofOnly<List<List<u8>>> = proof_only([]),
 }
 
 type Remark {
@@ -37,7 +38,7 @@ type Remark {
 }
 
 pub type Player {
-  silent_byte: u8,
+  pub readonly silent_byte: u8,
   pace: Pace,
   pool: Pool,
   now: Size = 0,
@@ -50,6 +51,7 @@ pub type Player {
   played: List<Played> = [],
   lost: List<Lost> = [],
   pub readonly tracks: ProofOnly<List<List<Piece>>>,  // All that it has heard from each speaker.
+  pub readonly output: ProofOnly<List<List<u8>>> = proof_only([]),  // All that it has played.
 }
   claim take_turns(@played)
   claim every done in @played { done.played.to <= (@playing_since else @now) }
@@ -129,6 +131,18 @@ pub type Player {
     }
   }
 
+  // The one that's playing has put the rest in the output.
+  claim @output.size == @now
+  claim if @playing_since is some(since) {
+    since < @now
+      and @output[since..] + @queue[0].chain.chunks == history.kept_sound(@queue[0].pieces(@tracks))
+  }
+  claim every i in 0..@queue.size {
+    @queue[i].trimmed == history.count_trimmed(@queue[i].pieces(@tracks))
+  }
+  claim every row in @played { history.is_true(row, @tracks[row.speaker], @output) }
+  claim history.is_silent_between(@played, @output[..@playing_since else @now], @silent_byte)
+
 spec fn Remark.pieces(self, tracks: [List<Piece>]) -> [Piece] {
   require @speaker < tracks.size, @spoken.from <= @spoken.to <= tracks[@speaker].size
 
@@ -188,7 +202,7 @@ pub fn Player.tick(edit self, heard: [Heard], edit out: [u8]) {
   require heard.size == @is_talking.size
   proved require @is_ready()
 
-  claim @is_ready()
+  claim @is_ready() and @output == old @output + [out]
 
   // Nobody's chunk is passed over, and what became of earlier ones never changes.
   claim @tracks.size == heard.size
@@ -227,7 +241,6 @@ pub fn Player.tick(edit self, heard: [Heard], edit out: [u8]) {
   }
 
   @play(edit out)
-  @now += 1
   if not @open.is_empty() { @heard_until = @now }
 }
 
@@ -240,11 +253,23 @@ pub fn Player.finish(take self) -> Outcome {
   claim result.tracks.size == @tracks.size
   claim every speaker, track in @tracks { adds(track, result.tracks[speaker], nothing) }
   claim history.leaves_nothing_out(result.played, result.lost, result.tracks)
+  claim history.lists_losses(result.lost, result.tracks) and history.are_apart(result.lost)
+  claim result.output == @output and history.is_silent_between(result.played, @output, @silent_byte)
+  claim every row in result.played {
+    result.tracks.get(row.speaker) is some(track)
+      and history.is_whole_remark(track, row.spoken)
+      and history.is_true(row, track, @output)
+      and history.adds_up(row, result.lost)
+  }
 
   @end_remarks(List.filled(@is_talking.size, nothing))
   @retire_finished()
   prove @queue.size == 0
-  Outcome { played: @played, lost: @lost, tracks: @tracks }
+  prove every row in @played { history.adds_up(row, @lost) } by {
+    history.a_true_row_adds_up(row, @lost, @tracks, @output)
+  }
+
+  Outcome { played: @played, lost: @lost, tracks: @tracks, output: @output }
 }
 
 spec fn Player.speaker_of(self, number: Size) -> Size {
@@ -489,7 +514,7 @@ fn Player.play(edit self, edit out: [u8]) {
   // A remark never runs dry while it's playing.
   proved require if @queue.size > 0 { @queue[0].chain.size > 0 }
 
-  claim @pool.used < @pool.capacity
+  claim @pool.used < @pool.capacity and @output == old @output + [out]
 
   if @playing_since is none and @is_next_due() { @playing_since = @now }
   if @playing_since is none {
@@ -497,4 +522,7 @@ fn Player.play(edit self, edit out: [u8]) {
   } else {
     @pool.pop(edit @queue[0].chain, edit out)
   }
+
+  @output = proof_only(@output + [out])
+  @now += 1
 }
