@@ -1,6 +1,7 @@
 // The whole path from the speakers' sound to the output: a detector for each, and one player.
 
-import ./detector { Detector, Timing }
+import ./detector { Detector, Label, Sound, Timing }
+import ./history { Piece }
 import ./pace { Pace }
 import ./player { Heard, Outcome, Player }
 import ./pool { Pool }
@@ -21,10 +22,40 @@ pub type Conversation {
   player: Player,
   scratch: List<u8>,  // Room for one chunk.
 }
-  claim @player.is_ready()
+  claim @player.is_ready() and @player.silent_byte == @format.encoding.silent_byte
+  claim @scratch.size == @format.chunk_bytes()
+  claim @detectors.size > 0
+    and @heard.size == @detectors.size
+    and @player.tracks.size == @detectors.size
+
+  // The detectors keep in step, and the player has heard just what has left them.
+  claim every speaker, each in @detectors {
+    each.timing == @detectors[0].timing
+      and each.track.size == @detectors[0].track.size
+      and each.popped() == min(each.track.size, @player.output.size)
+      and is_labeled_by(each, @player.tracks[speaker])
+  }
+
+// This is the detector's own chunk for that time, with its right label, or is idle after its end.
+spec fn comes_from(source: Detector, time: Int, label: Label, chunk: [u8]) -> Bool {
+  given = source.track.get(time) else return label is :idle
+  chunk == given.chunk and label.fits(source.track, time, source.timing)
+}
+
+spec fn is_labeled_by(source: Detector, pieces: [Piece]) -> Bool {
+  every time, piece in pieces { comes_from(source, time, piece.label, piece.chunk) }
+}
+
+// What's true until the tracks end: each detector holds as much as it has to look ahead.
+pub spec fn Conversation.is_listening(self) -> Bool {
+  @player.output.size == max(@detectors[0].track.size - @detectors[0].timing.reach(), 0)
+}
 
 pub fn Conversation.new(speakers: Size, format: Format, settings: Settings) -> Conversation {
   require speakers > 0
+
+  claim result.is_listening() and result.detectors.size == speakers
+  claim every each in result.detectors { each.track == [] and each.timing == settings.timing }
 
   silence = List.filled(format.chunk_bytes(), format.encoding.silent_byte)
   pool = Pool(settings.pool_chunks, silence.size)
@@ -43,8 +74,21 @@ pub fn Conversation.new(speakers: Size, format: Format, settings: Settings) -> C
 // the detectors can see far enough ahead, each call passes one chunk of the output to `write`.
 pub fn Conversation.hear<E>(edit self, chunks: [List<u8>], write: fn([u8]) fails E) fails E {
   require chunks.size == @detectors.size
+  proved require @is_listening()
+
+  claim @is_listening()
+  claim @detectors.size == chunks.size and every speaker, chunk in chunks {
+    adds((old @detectors)[speaker], @detectors[speaker], sound_of(chunk, @format, @speech_power))
+  }
 
   for speaker, chunk in chunks {
+    invariant every i in 0..speaker {
+      adds((old @detectors)[i], @detectors[i], sound_of(chunks[i], @format, @speech_power))
+        and @detectors[i].popped() == (old @detectors)[i].popped()
+    }
+
+    invariant every i in speaker..chunks.size { identical(@detectors[i], (old @detectors)[i]) }
+
     // The padding isn't measured, since the step to it from a microphone's offset would be loud.
     is_speech = not chunk.is_empty() and @format.encoding.power(chunk) >= @speech_power
     @scratch[..chunk.size].copy_from(chunk)
@@ -58,24 +102,82 @@ pub fn Conversation.hear<E>(edit self, chunks: [List<u8>], write: fn([u8]) fails
   }
 }
 
+// A chunk padded with silence, and whether it's loud enough to be speech.
+spec fn sound_of(chunk: [u8], format: Format, speech_power: F64) -> Sound {
+  Sound {
+    chunk: chunk
+      + repeated_byte(format.encoding.silent_byte, max(format.chunk_bytes() - chunk.size, 0)),
+    is_speech: chunk.size > 0 and format.encoding.power(chunk) >= speech_power,
+  }
+}
+
+spec fn adds(before: Detector, after: Detector, latest: Sound) -> Bool {
+  after.track == before.track + [latest] and after.timing == before.timing
+}
+
 // Plays all that's left, once every track has ended.
 pub fn Conversation.finish<E>(take self, write: fn([u8]) fails E) -> Outcome fails E {
   claim if succeeds { player.take_turns(result.played) }
+  claim if succeeds { history.is_faithful(result, @format.encoding.silent_byte) }
+  claim if succeeds {
+    result.tracks.size == @detectors.size and every speaker, each in @detectors {
+      result.tracks[speaker].size >= each.track.size and is_labeled_by(each, result.tracks[speaker])
+    }
+  }
+
+  // The main promise, in terms of just the input, the output and the list: speech and what's near
+  // it is played unchanged in its own remark's turn, unless it's listed as lost.
+  claim if succeeds {
+    every speaker, each in @detectors {
+      every time, said in each.track {
+        if detector.has_speech(each.track, time - each.timing.tail, time + each.timing.lead_in) {
+          history.is_played(result, speaker, time, said.chunk)
+            or history.is_listed(result.lost, speaker, time)
+        }
+      }
+    }
+  }
 
   while not @detectors[0].is_empty() or @player.backlog() > 0 {
+    invariant @has_tracks_of(old self)
+
     @tick()
     write(@scratch)
   }
 
-  (take @player).finish()
+  spec silent_byte = @player.silent_byte
+  outcome = (take @player).finish()
+  proof history.kept_chunks_are_played(outcome, silent_byte)
+  outcome
 }
 
 // Leaves the next chunk of the output in `scratch`.
 fn Conversation.tick(edit self) {
+  claim @has_tracks_of(old self) and @player.output == old @player.output + [@scratch]
+
+  spec now = @player.output.size
   for speaker, edit heard in @heard {
+    invariant @detectors.size == @heard.size
+    invariant every i, each in @detectors {
+      spec before = (old @detectors)[i]
+      each.track == before.track
+        and each.timing == before.timing
+        and each.popped() == min(each.track.size, now + Int(i < speaker))
+    }
+
+    invariant every i in 0..speaker {
+      comes_from(@detectors[i], now, @heard[i].label, @heard[i].chunk)
+    }
+
     edit detector = @detectors[speaker]
     heard.label = if detector.is_empty() { :idle } else { detector.pop(edit heard.chunk) }
   }
 
   @player.tick(@heard, edit @scratch)
+}
+
+spec fn Conversation.has_tracks_of(self, other: Conversation) -> Bool {
+  @detectors.size == other.detectors.size and every i, each in @detectors {
+    each.track == other.detectors[i].track and each.timing == other.detectors[i].timing
+  }
 }

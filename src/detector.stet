@@ -31,7 +31,7 @@ pub fn Label.until_speech(self) -> Size {
 pub spec data Sound { chunk: List<u8>, is_speech: Bool }
 
 // Whether there's speech in any of the chunks from `first` to `last`.
-spec fn has_speech(track: [Sound], first: Int, last: Int) -> Bool {
+pub spec fn has_speech(track: [Sound], first: Int, last: Int) -> Bool {
   any time, sound in track { sound.is_speech and first <= time <= last }
 }
 
@@ -56,6 +56,23 @@ pub spec fn Label.fits(self, track: [Sound], time: Int, timing: Timing) -> Bool 
   self is :idle
 }
 
+// A full detector has seen all that could affect a label.
+pub proof fn later_sound_changes_no_label(
+  label: Label,
+  track: [Sound],
+  longer: [Sound],
+  time: Int,
+  timing: Timing,
+) {
+  require label.fits(track, time, timing),
+    track.is_prefix_of(longer),
+    time + timing.reach() < track.size
+
+  about label.fits(track, time, timing), label.fits(longer, time, timing)
+
+  claim label.fits(longer, time, timing)
+}
+
 pub type Detector {
   pub readonly timing: Timing,
   pool: Pool,
@@ -68,7 +85,7 @@ pub type Detector {
   claim @silent_ahead <= @is_speech.size and every i in 0..@silent_ahead { not @is_speech[i] }
   claim if @silent_ahead < @is_speech.size { @is_speech[@silent_ahead] }
   claim @is_speech.size == @delayed.size and @pool.capacity == @timing.reach() + 1
-  claim @pool.holds(@delayed) and @delayed.size <= @track.size
+  claim @pool.holds(@delayed) and @pool.used == @delayed.size and @delayed.size <= @track.size
   claim every time in @popped()..@track.size {
     @delayed.chunks[time - @popped()] == @track[time].chunk
       and @is_speech[time - @popped()] == @track[time].is_speech
@@ -97,7 +114,7 @@ pub fn Detector.new(timing: Timing, chunk_bytes: Size) -> Detector {
 
 // A full detector has seen far enough ahead to label its oldest chunk.
 pub fn Detector.is_full(self) -> Bool {
-  claim if result { @track.size > @popped() + @timing.reach() }
+  claim result == (@track.size > @popped() + @timing.reach())
 
   @delayed.size == @pool.capacity
 }
@@ -105,6 +122,8 @@ pub fn Detector.is_full(self) -> Bool {
 pub fn Detector.is_empty(self) -> Bool { @delayed.size == 0 }
 
 pub fn Detector.push(edit self, chunk: [u8], is_speech: Bool) {
+  proved require not @is_full()
+
   claim @track == old @track + [Sound { chunk, is_speech }] and @popped() == old @popped()
 
   if not @pool.push(edit @delayed, chunk) { panic("a full detector is popped before it's pushed") }

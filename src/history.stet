@@ -2,12 +2,27 @@
 // and none of it is built. A speaker's track has a piece for each tick.
 
 import ./detector { Label }
-import ./player { Lost, Played, Stretch }
+import ./player { Lost, Outcome, Played, Stretch }
 
 pub type Fate = kept | trimmed | lost | ignored
 
 // One chunk of a speaker's track, and what the player did with it.
 pub spec data Piece { label: Label, chunk: List<u8>, fate: Fate }
+
+// All that a finished player promises.
+pub spec fn is_faithful(outcome: Outcome, silent_byte: u8) -> Bool {
+  Outcome { played, lost, tracks, output } = outcome
+  leaves_nothing_out(played, lost, tracks)
+    and lists_losses(lost, tracks)
+    and are_apart(lost)
+    and is_silent_between(played, output, silent_byte)
+    and every row in played {
+      tracks.get(row.speaker) is some(track)
+        and is_whole_remark(track, row.spoken)
+        and is_true(row, track, output)
+        and adds_up(row, lost)
+    }
+}
 
 // Only a pause is trimmed, and only what's outside every remark is ignored.
 pub spec fn Piece.is_fair(self) -> Bool {
@@ -157,5 +172,50 @@ pub proof fn a_true_row_adds_up(
     spec pieces = track[row.spoken.from..to]
     spec lost = range_list(row.spoken.from, to).count(time => is_listed(losses, row.speaker, time))
     pieces.size == kept_sound(pieces).size + count_trimmed(pieces) + lost
+  }
+}
+
+// The chunk is in the output, during the turn of the remark that it was spoken in.
+pub spec fn is_played(outcome: Outcome, speaker: Int, time: Int, chunk: [u8]) -> Bool {
+  any row in outcome.played {
+    row.speaker == speaker
+      and row.spoken.from <= time < row.spoken.to
+      and any at in row.played.from..row.played.to { outcome.output.get(at) == chunk }
+  }
+}
+
+pub proof fn kept_chunks_are_played(outcome: Outcome, silent_byte: u8) {
+  require is_faithful(outcome, silent_byte)
+
+  claim every speaker, track in outcome.tracks {
+    every time, piece in track {
+      if piece.fate is :kept { is_played(outcome, speaker, time, piece.chunk) }
+    }
+  }
+
+  prove every row in outcome.played {
+    has_kept_chunks(row, outcome.tracks[row.speaker], outcome.output)
+  } by {
+    a_true_row_has_its_chunks(row, outcome.tracks[row.speaker], outcome.output)
+  }
+}
+
+spec fn has_kept_chunks(row: Played, track: [Piece], output: [List<u8>]) -> Bool {
+  every time, piece in track {
+    if piece.fate is :kept and row.spoken.from <= time < row.spoken.to {
+      any at in row.played.from..row.played.to { output.get(at) == piece.chunk }
+    }
+  }
+}
+
+proof fn a_true_row_has_its_chunks(row: Played, track: [Piece], output: [List<u8>]) {
+  require is_true(row, track, output)
+
+  claim has_kept_chunks(row, track, output)
+
+  unfold is_true(row, track, output)
+  spec pieces = track[row.spoken.from..row.spoken.to]
+  prove every piece in pieces {
+    if piece.fate is :kept { kept_sound(pieces).has(piece.chunk) }
   }
 }

@@ -180,7 +180,7 @@ pub spec fn take_turns(remarks: [Played]) -> Bool {
 pub fn Player.new(speakers: Size, take pool: Pool, pace: Pace, silent_byte: u8) -> Player {
   require pool.capacity > 0, pool.used == 0
 
-  claim result.is_ready()
+  claim result.is_ready() and result.output == [] and result.silent_byte == silent_byte
   claim result.tracks.size == speakers and every track in result.tracks { track == [] }
 
   // Pauses have to be gone by the time that a small pool is full, or they would push speech out.
@@ -252,15 +252,7 @@ pub fn Player.finish(take self) -> Outcome {
   claim take_turns(result.played)
   claim result.tracks.size == @tracks.size
   claim every speaker, track in @tracks { adds(track, result.tracks[speaker], nothing) }
-  claim history.leaves_nothing_out(result.played, result.lost, result.tracks)
-  claim history.lists_losses(result.lost, result.tracks) and history.are_apart(result.lost)
-  claim result.output == @output and history.is_silent_between(result.played, @output, @silent_byte)
-  claim every row in result.played {
-    result.tracks.get(row.speaker) is some(track)
-      and history.is_whole_remark(track, row.spoken)
-      and history.is_true(row, track, @output)
-      and history.adds_up(row, result.lost)
-  }
+  claim result.output == @output and history.is_faithful(result, @silent_byte)
 
   @end_remarks(List.filled(@is_talking.size, nothing))
   @retire_finished()
