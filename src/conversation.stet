@@ -55,6 +55,7 @@ pub fn Conversation.new(speakers: Size, format: Format, settings: Settings) -> C
   require speakers > 0
 
   claim result.is_listening() and result.detectors.size == speakers
+  claim result.player.capacity() == settings.pool_chunks and result.format == format
   claim every each in result.detectors { each.track == [] and each.timing == settings.timing }
 
   silence = List.filled(format.chunk_bytes(), format.encoding.silent_byte)

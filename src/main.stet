@@ -15,6 +15,9 @@ import ./report
 import ./sound { Decibels, Format, Span }
 import ./tracks { Mismatch, Tracks }
 
+// The output is the only file that's ever changed.
+claim never uses files except [files.read, output.save]
+
 const program = "one-voice"
 
 // Plays overlapping remarks one after another, and lists how late each was. Each TRACK is a WAV
@@ -52,6 +55,11 @@ fn Options.settings(self, format: Format) -> Settings {
 data OutputIsInput {}
 
 fn run(options: Options) {
+  // Nothing is saved until every track has been found to be some other file.
+  claim before output.save(out, _, _) {
+    every file in options.tracks { io.is_same_file(file.path(), out) returned false }
+  }
+
   var speakers = Tracks()
   for file in options.tracks {
     if io.is_same_file(file.path(), options.out.path()) { fail OutputIsInput {} }

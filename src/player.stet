@@ -181,6 +181,7 @@ pub fn Player.new(speakers: Size, take pool: Pool, pace: Pace, silent_byte: u8) 
   require pool.capacity > 0, pool.used == 0
 
   claim result.is_ready() and result.output == [] and result.silent_byte == silent_byte
+  claim result.capacity() == pool.capacity
   claim result.tracks.size == speakers and every track in result.tracks { track == [] }
 
   // Pauses have to be gone by the time that a small pool is full, or they would push speech out.
@@ -197,12 +198,15 @@ pub fn Player.new(speakers: Size, take pool: Pool, pace: Pace, silent_byte: u8) 
 // The number of chunks that are waiting to be played.
 pub fn Player.backlog(self) -> Size { @pool.used }
 
+pub spec fn Player.capacity(self) -> Size { @pool.capacity }
+
 // Hears a chunk from each speaker, and fills `out` with the next chunk of the output.
 pub fn Player.tick(edit self, heard: [Heard], edit out: [u8]) {
   require heard.size == @is_talking.size
   proved require @is_ready()
 
   claim @is_ready() and @output == old @output + [out]
+  claim @backlog() < @capacity() and @capacity() == old @capacity()
 
   // Nobody's chunk is passed over, and what became of earlier ones never changes.
   claim @tracks.size == heard.size
