@@ -28,6 +28,7 @@ pub fn Label.until_speech(self) -> Size {
   if self is :lead_in(until) { until } else { 0 }
 }
 
+// One chunk of a track, as a detector is given it.
 pub spec data Sound { chunk: List<u8>, is_speech: Bool }
 
 // Whether there's speech in any of the chunks from `first` to `last`.
@@ -86,6 +87,8 @@ pub type Detector {
   claim if @silent_ahead < @is_speech.size { @is_speech[@silent_ahead] }
   claim @is_speech.size == @delayed.size and @pool.capacity == @timing.reach() + 1
   claim @pool.holds(@delayed) and @pool.used == @delayed.size and @delayed.size <= @track.size
+
+  // The delay line has the end of the track, and `since_speech` sums up the rest.
   claim every time in @popped()..@track.size {
     @delayed.chunks[time - @popped()] == @track[time].chunk
       and @is_speech[time - @popped()] == @track[time].is_speech
@@ -97,6 +100,7 @@ pub type Detector {
     if @track[time].is_speech { @since_speech is some(since) and time <= @popped() - since }
   }
 
+// How many chunks have left, which is the time of the oldest one that hasn't.
 pub spec fn Detector.popped(self) -> Int { @track.size - @delayed.size }
 
 pub fn Detector.new(timing: Timing, chunk_bytes: Size) -> Detector {

@@ -3,6 +3,8 @@
 // Time is counted in chunks. In each tick the player hears one chunk from every speaker, adds those
 // that belong to a remark to that remark's chain, and plays one chunk from the oldest remark.
 
+part player_terms
+
 import ./detector { Label }
 import ./history { Fate, Piece }
 import ./pace { Pace }
@@ -19,7 +21,8 @@ pub data Stretch { from: Size, to: Size }
 pub data Played { speaker: Size, spoken: Stretch, played: Stretch, trimmed: Size }
 pub data Lost { speaker: Size, spoken: Stretch }
 
-// What became of the remarks. One that was lost entirely is only in `lost`.
+// What became of the remarks. One that was lost entirely is only in `lost`. The last two fields
+// let `history.is_faithful` compare that with all that was heard and played.
 pub data Outcome {
   played: List<Played>,
   lost: List<Lost>,
@@ -53,6 +56,7 @@ pub type Player {
   pub readonly tracks: ProofOnly<List<List<Piece>>>,  // All that it has heard from each speaker.
   pub readonly output: ProofOnly<List<List<u8>>> = proof_only([]),  // All that it has played.
 }
+  // Remarks take turns, in the order that they began.
   claim take_turns(@played)
   claim every done in @played { done.played.to <= (@playing_since else @now) }
   claim every i in 0..@queue.size {
@@ -64,6 +68,8 @@ pub type Player {
   claim if @playing_since is some(since) {
     @queue.size > 0 and @queue[0].spoken.from <= since <= @now
   }
+
+  // A remark only lengthens a loss of its own speaker's.
   claim every i in 0..@queue.size {
     if @queue[i].last_loss is some(loss) {
       loss < @lost.size and @lost[loss].speaker == @queue[i].speaker
@@ -71,6 +77,8 @@ pub type Player {
   }
 
   claim every lost in @lost { lost.spoken.from < lost.spoken.to }
+
+  // The pool holds the remarks' chains, and nothing else.
   claim every i in 0..@queue.size {
     @queue[i].chain.id == @retired + i and @pool.holds(@queue[i].chain)
   }
@@ -101,7 +109,7 @@ pub type Player {
   }
   claim history.lists_losses(@lost, @tracks) and history.are_apart(@lost)
 
-  // Each remark is a whole run of its speaker's track, and each chunk that's kept is in one.
+  // Each remark runs from one idle chunk to the next, and each chunk that's kept is in a remark.
   claim every speaker, track in @tracks {
     @is_talking[speaker] or track.size == 0 or track[track.size - 1].label is :idle
   }
@@ -142,18 +150,6 @@ pub type Player {
   }
   claim every row in @played { history.is_true(row, @tracks[row.speaker], @output) }
   claim history.is_silent_between(@played, @output[..@playing_since else @now], @silent_byte)
-
-spec fn Remark.pieces(self, tracks: [List<Piece>]) -> [Piece] {
-  require @speaker < tracks.size, @spoken.from <= @spoken.to <= tracks[@speaker].size
-
-  tracks[@speaker][@spoken.from..@spoken.to]
-}
-
-spec fn is_queued(queue: Deque<Remark>, speaker: Int, time: Int) -> Bool {
-  any i in 0..queue.size {
-    queue[i].speaker == speaker and queue[i].spoken.from <= time < queue[i].spoken.to
-  }
-}
 
 // What's true between ticks. There's a slot for the next chunk of the remark whose turn it is, and
 // every chunk so far has met its fate.
@@ -268,22 +264,6 @@ pub fn Player.finish(take self) -> Outcome {
   Outcome { played: @played, lost: @lost, tracks: @tracks, output: @output }
 }
 
-spec fn Player.speaker_of(self, number: Size) -> Size {
-  require @retired <= number < @retired + @queue.size
-
-  @queue[number - @retired].speaker
-}
-
-// Returns the tracks with the chunks of those who were idle, and still are.
-spec fn with_idle(tracks: [List<Piece>], heard: [Heard], is_talking: [Bool]) -> List<List<Piece>> {
-  require tracks.size == heard.size, is_talking.size == heard.size
-
-  range_list(0, heard.size).map(speaker => {
-    is_idle = heard[speaker].label is :idle and not is_talking[speaker]
-    if is_idle { tracks[speaker] + [heard[speaker].piece(:ignored)] } else { tracks[speaker] }
-  })
-}
-
 spec fn Heard.piece(self, fate: Fate) -> Piece { Piece { label: @label, chunk: @chunk, fate } }
 
 fn Player.end_remarks(edit self, heard: [Heard]) {
@@ -362,12 +342,6 @@ fn beginners(heard: [Heard], is_talking: [Bool]) -> List<Size> {
   // The start of the tracks cuts lead-ins short, so there the speech decides who began first.
   beginning.sort_by(speaker => heard[speaker].label.until_speech())
   beginning
-}
-
-spec fn goes_first(heard: [Heard], speaker: Size, other: Size) -> Bool {
-  require speaker < heard.size, other < heard.size
-
-  (heard[speaker].label.until_speech(), speaker) < (heard[other].label.until_speech(), other)
 }
 
 fn Player.begin_remark(edit self, speaker: Size) {
@@ -506,6 +480,7 @@ fn Player.is_next_due(self) -> Bool {
   @now - previous.played.to >= min(next.silence_before, @pace.pause_limit(@backlog()))
 }
 
+// Plays one chunk, which ends the tick.
 fn Player.play(edit self, edit out: [u8]) {
   // A remark never runs dry while it's playing.
   proved require if @queue.size > 0 { @queue[0].chain.size > 0 }
