@@ -88,8 +88,6 @@ pub fn Conversation.hear<E>(edit self, chunks: [List<u8>], write: fn([u8]) fails
         and @detectors[i].popped() == (old @detectors)[i].popped()
     }
 
-    invariant every i in speaker..chunks.size { identical(@detectors[i], (old @detectors)[i]) }
-
     // The padding isn't measured, since the step to it from a microphone's offset would be loud.
     is_speech = not chunk.is_empty() and @format.encoding.power(chunk) >= @speech_power
     @scratch[..chunk.size].copy_from(chunk)

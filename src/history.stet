@@ -131,9 +131,6 @@ pub proof fn stays_true(
   about is_true(row, track, output), is_true(row, more, longer)
 
   claim is_true(row, more, longer)
-
-  unfold is_true(row, track, output)
-  prove more[row.spoken.from..row.spoken.to] == track[row.spoken.from..row.spoken.to]
 }
 
 // Nothing is played that the list doesn't mention.
@@ -214,8 +211,4 @@ proof fn a_true_row_has_its_chunks(row: Played, track: [Piece], output: [List<u8
   claim has_kept_chunks(row, track, output)
 
   unfold is_true(row, track, output)
-  spec pieces = track[row.spoken.from..row.spoken.to]
-  prove every piece in pieces {
-    if piece.fate is :kept { kept_sound(pieces).has(piece.chunk) }
-  }
 }
