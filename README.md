@@ -37,17 +37,28 @@ It exits with 0 if the track and the list were written, even if sound was lost, 
 Sound moves in chunks of 10 ms. For each speaker, src/detector.stet labels them as speech, lead-in, tail, pause or idle. src/player.stet links each remark's chunks into a chain in src/pool.stet, and plays the oldest chain. Tracks are streamed, so an hour of three speakers at 48 kHz takes about a second, and 14 MB of memory.
 
 ## What's proved
-- The times that the player records for remarks never overlap, are in the order the remarks began, and are never before they were spoken.
-- The detector labels a chunk as speech exactly when it was told that it's speech, and labels the chunks just before the speech that it holds as a lead-in.
-- When the player stores a chunk of speech, lead-in or tail, it's never trimmed. Its remark's chain grows by one, or else the pool is full and the chunk is recorded as lost, with its speaker and time.
-- The pool never holds more than its capacity, and adding or removing a chunk allocates nothing.
+These hold for any number of speakers, any sound and any options. They start at the chunks that `Conversation.hear` is given, and stop at the chunks that the player puts out and the rows that `Conversation.finish` returns. The claims on `finish` sum most of them up, in the terms of src/history.stet.
+
+- Every chunk of speech, and of its lead-in and tail, is played byte for byte during its own remark's turn, or else is listed as lost.
+- Remarks never overlap, are played in the order that their lead-ins began, and are never played before they were spoken.
+- Each played row is one whole remark. Where the row says that it was played, the output has just the chunks that were kept of it, once each and in order. The rest of the output is silence.
+- Only pauses are trimmed from a remark, and a played remark's spoken length is its played, trimmed and lost lengths together.
+- Sound is lost only when the pool is full. The lost rows cover just the lost chunks, once each, with their speakers.
+- A playing remark always has its next chunk.
+- A chunk is speech exactly when its measured power reaches the threshold. Lead-ins, tails, pauses and the ends of remarks fall exactly where the options put them, counted in chunks.
+- The pool keeps the number of chunks that it was made with and never holds more, and adding or removing a chunk allocates nothing. The list's rows aren't in the pool, and grow with the conversation.
 - The limit on a pause is the longest pause when nothing waits, never rises with the backlog, and is zero from the catch-up backlog on.
+
+Outside that path, two more things are proved:
+
+- Saving the output is the only change to any file, and it starts only after each track has been found to be a different file.
 - Parsing a WAV file's format section can't crash.
 
 ## What's only tested
-- That the output's samples are the input's, unchanged and where the list says, and that all speech, lead-ins and tails are either there or in the printed list. This is tested on generated conversations and drawn examples, and on an hour's call through the built program. The sound is synthetic, so the defaults haven't been tuned on real voices.
-- That chains keep their chunks apart and in order, and where tails and remarks end. Both are compared with plain models.
-- Measuring loudness, reading and writing WAV files, and printing the list.
-- That no track is overwritten, and that the output is saved whole or not at all, under simulated crashes, disk faults and a second run.
+- How much of each pause is kept for its backlog, inside a remark and between two, that a remark waits no longer than that, and who is played first in a tie. These are tested on drawn examples, and on generated conversations in every encoding, at rates where a chunk isn't exactly 10 ms, and with tracks that end at different times.
+- Reading WAV files and splitting their channels, turning the options into chunks, passing the player's chunks to the output file, and printing the list. These are tested by running the command on generated files, and on an hour's call through the built program.
+- Measuring loudness. All test sound is synthetic, so the defaults haven't been tuned on real voices.
+- That the output is saved whole or not at all, under simulated crashes, disk faults and a second run.
+- That a run comes to an end. The proofs say what's true of one that does.
 
-Other indexes and sums are checked at run time, and so is the rule that a playing remark always has its next chunk.
+Other indexes, sizes and sums are checked at run time.
