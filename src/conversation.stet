@@ -36,6 +36,13 @@ pub type Conversation {
       and is_labeled_by(each, @player.tracks[speaker])
   }
 
+  // The settings never change.
+  claim every method {
+    @format == old @format
+      and identical(@speech_power, old @speech_power)
+      and @player.capacity() == old @player.capacity()
+  }
+
 // This is the detector's own chunk for that time, with its right label, or is idle after its end.
 spec fn comes_from(source: Detector, time: Int, label: Label, chunk: [u8]) -> Bool {
   given = source.track.get(time) else return label is :idle
@@ -56,6 +63,7 @@ pub fn Conversation.new(speakers: Size, format: Format, settings: Settings) -> C
 
   claim result.is_listening() and result.detectors.size == speakers
   claim result.player.capacity() == settings.pool_chunks and result.format == format
+  claim identical(result.speech_power, sound.power_of(settings.threshold))
   claim every each in result.detectors { each.track == [] and each.timing == settings.timing }
 
   silence = List.filled(format.chunk_bytes(), format.encoding.silent_byte)
