@@ -112,6 +112,17 @@ test "a track that can't be used is named, and the old output is kept" with scen
   })
 }
 
+test "a track with more samples than its header says is refused" with scenarios {
+  var stale = track("....UV....WX")
+  stale.store_le32(wav.header_size - 4, each(0, 700))
+  with_tool(() => {
+    write_file("bo", stale)
+    expect run_command(both)
+      == failed_with("bo: it has more samples than its header says, or a damaged end")
+    expect read_file_bytes("out") is none
+  })
+}
+
 test "a track is never overwritten" with scenarios {
   with_tool(() => {
     refusal = run_command("ann bo -o ./bo")
