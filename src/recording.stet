@@ -66,6 +66,28 @@ pub fn Recording.read(edit self, edit chunks: [List<u8>]) {
   @reader.skip(size)
 }
 
+// Reads what follows the samples, and fails if that may be more of them. A recorder that's stopped
+// suddenly leaves a size that's too small, and some wrap it at 4 GiB.
+pub fn Recording.check_end(edit self) {
+  while @reader.fill(8) >= 8 {
+    skip_padding(edit @reader)
+    if @reader.fill(8) == 0 or wav.starts_with_tag(@reader.buffered()) { return }
+
+    section = @reader.buffered().slice(0, 8) else fail unusable(@reader, :overlong)
+    if not wav.is_metadata(section[..4]) { fail unusable(@reader, :overlong) }
+    section_end = @reader.position() + 8 + section.load_le32(4)
+    if not @reader.seek(section_end) { fail unusable(@reader, :overlong) }
+  }
+}
+
+// Skips the byte after an odd size, which some programs leave out, and then any zeros.
+fn skip_padding(edit reader: io.Reader) {
+  if reader.position() % 2 == 1 and not wav.is_name_byte(reader.buffered()[0]) { reader.skip(1) }
+  while reader.fill(1) > 0 and reader.buffered()[0] == 0 {
+    reader.skip(reader.buffered().skip(0, "\0"))
+  }
+}
+
 fn split_channels(bytes: [u8], layout: Layout, edit chunks: [List<u8>]) {
   width = layout.format.encoding.sample_bytes
   stride = layout.frame_bytes()

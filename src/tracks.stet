@@ -39,5 +39,9 @@ pub fn Tracks.read(edit self) -> Bool {
     first = end
   }
 
-  @chunks.any(chunk => not chunk.is_empty())
+  if @chunks.any(chunk => not chunk.is_empty()) { return true }
+
+  // This waits for a pipe to be closed, which its writer may not do until it has written them all.
+  for edit input in @recordings { input.check_end() }
+  false
 }

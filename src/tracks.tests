@@ -79,3 +79,15 @@ test "a track is read whole or refused, whatever size its header gives" (
     expect read_channels(file) fails Unusable { .. }
   }
 }
+
+const one_word = concat([wav.header(Format { rate: 1000, encoding: :signed16 }, 4), "word"])
+
+test "a line break after the samples is ignored" {
+  expect read_channels(concat([one_word, "\r\n"])) == [copy "word".bytes]
+}
+
+test "samples in a second section, in a joined file or after silence are refused" {
+  for more in [concat(["data\u{4}\0\0\0more"]), one_word, concat(["\0".repeat(100_000), "more"])] {
+    expect read_channels(one_word + more) fails Unusable { problem: :overlong, .. }
+  }
+}

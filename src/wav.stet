@@ -37,6 +37,7 @@ pub table Problem   | message: Str {
   not_wav           | "it isn't a WAV file"
   bad_header        | "its header is damaged"
   cut_short         | "it has been cut short"
+  overlong          | "it has more samples than its header says, or a damaged end"
   bad_encoding      | "its samples must be 8, 16, 24 or 32-bit integers, or 32-bit floats"
   bad_rate          | "its sample rate must be from 1000 to 768000 Hz"
   too_many_channels | "it has more than 256 channels"
@@ -73,6 +74,18 @@ pub fn parse_layout(body: [u8]) -> Layout fails Problem {
 
 // A section of an odd size is followed by a byte that its size doesn't count.
 pub fn padding(size: Size) -> Size { size % 2 }
+
+pub fn is_name_byte(byte: u8) -> Bool { byte is ' '..='~' }
+
+// Whether a section with this name is one that has no sound in it.
+pub fn is_metadata(name: [u8]) -> Bool {
+  name.all(is_name_byte) and name != "data".bytes and name != "RIFF".bytes
+}
+
+// Programs that tag music add these to the end of any file, outside its sections.
+pub fn starts_with_tag(bytes: [u8]) -> Bool {
+  ["TAG", "ID3", "APETAGEX"].any(mark => bytes.starts_with(mark))
+}
 
 // Returns all that comes before the samples, in a file of one channel.
 pub fn header(format: Format, data_size: Size) -> [u8; header_size] {
