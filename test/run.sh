@@ -17,6 +17,12 @@ streamed > short.wav
 if "$PROGRAM" short.wav -o out.wav 2> err; then exit 1; fi
 grep -q 'cut short' err
 
+# So is a size of 3 GiB in a pipe, since that's no placeholder.
+if { head -c 40 short.wav; printf '\0\0\0\300\0\377'; } | "$PROGRAM" /dev/stdin -o out.wav 2> err; then
+  exit 1
+fi
+grep -q 'cut short' err
+
 # The output can be read back.
 "$PROGRAM" out.wav -o again.wav > list
 cmp out.wav again.wav
