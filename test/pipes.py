@@ -1,0 +1,53 @@
+#!/usr/bin/env python3
+"""Checks that the built program treats tracks in pipes as it does the same bytes in files."""
+import os
+import random
+import struct
+import subprocess
+from pathlib import Path
+
+rng = random.Random(1)
+GIB = 1 << 30
+UNKNOWN_SIZE = 4 * GIB - 1
+
+
+def wav(samples, size):
+    layout = struct.pack("<IHHIIHH", 16, 1, 1, 8000, 8000, 1, 8)
+    return b"RIFF\0\0\0\0WAVEfmt " + layout + b"data" + struct.pack("<I", size) + samples
+
+
+def run(tracks, **stdin):
+    """Returns the exit code, the list, the messages and the output, if there is one."""
+    out = Path("out.wav")
+    out.unlink(missing_ok=True)
+    command = [os.environ["PROGRAM"], *tracks, "-o", out]
+    done = subprocess.run(command, capture_output=True, timeout=30, **stdin)
+    return done.returncode, done.stdout, done.stderr, out.exists() and out.read_bytes()
+
+
+def from_file(track):
+    Path("in.wav").write_bytes(track)
+    with open("in.wav", "rb") as file:
+        return run(["/dev/stdin"], stdin=file)
+
+
+def from_pipe(track):
+    return run(["/dev/stdin"], input=track)
+
+
+def check_sizes():
+    samples = rng.randbytes(800)
+    comment = b"LIST\4\0\0\0INFO"
+    drawn = [rng.randrange(4 * GIB) for _ in range(100)]
+    for size in [0, 400, 800, 2 * GIB - 65_537, 2 * GIB + 65_537, 4 * GIB - 65_537, *drawn]:
+        track = wav(samples, size) + comment
+        assert from_pipe(track) == from_file(track), f"a size of {size}"
+
+    # The one difference is that a size near 2 or 4 GiB is a placeholder in a pipe.
+    whole = from_file(wav(samples, len(samples)))
+    assert whole[0] == 0
+    for size in [2 * GIB - 65_536, 2 * GIB - 4096, 2 * GIB + 65_536, 4 * GIB - 65_536, UNKNOWN_SIZE]:
+        assert from_pipe(wav(samples, size)) == whole, f"a placeholder of {size}"
+
+
+check_sizes()
