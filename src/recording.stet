@@ -7,7 +7,9 @@ pub data Unusable { name: Text, problem: Problem }
 
 // A program that writes to a pipe can't go back to fill in the size, so it puts some number near
 // 2 or 4 GiB there.
-const smallest_placeholder = 0x7fff_0000
+fn is_placeholder(size: u32) -> Bool {
+  size is 0x7fff_0000..=0x8001_0000 | 0xffff_0000..=0xffff_ffff
+}
 
 pub type Recording {
   pub readonly layout: Layout,
@@ -32,7 +34,7 @@ pub fn Recording.open(path: Path) -> Recording {
     if section.starts_with("data") {
       layout = found else fail unusable(reader, :bad_header)
       is_pipe = reader.size() is none
-      is_unknown = size == wav.unknown_size or (is_pipe and size >= smallest_placeholder)
+      is_unknown = size == wav.unknown_size or (is_pipe and is_placeholder(size))
       return Recording { layout, reader, bytes_left: if is_unknown { none } else { size } }
     }
 
