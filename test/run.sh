@@ -31,6 +31,13 @@ ln -s out.wav link.wav
 if "$PROGRAM" out.wav -o link.wav 2> err; then exit 1; fi
 grep -q 'one of the tracks' err
 
+# One program may write two tracks, and open both before it writes to either.
+mkfifo left right
+timeout 20 sh -c 'exec 3> left 4> right; cat out.wav >&3; cat out.wav >&4' &
+timeout 20 "$PROGRAM" left right -o both.wav > list
+wait $!
+grep -q '^right  *0:00.00-0:00.01  0:00.01-0:00.02 ' list
+
 # A run that's stopped while it waits for more input leaves nothing behind.
 mkdir stopped
 mkfifo pipe
