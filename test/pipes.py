@@ -1,9 +1,11 @@
 #!/usr/bin/env python3
 """Checks that the built program treats tracks in pipes as it does the same bytes in files."""
+import itertools
 import os
 import random
 import struct
 import subprocess
+import threading
 from pathlib import Path
 
 rng = random.Random(1)
@@ -50,4 +52,35 @@ def check_sizes():
         assert from_pipe(wav(samples, size)) == whole, f"a placeholder of {size}"
 
 
+def write_in_step(tracks):
+    """Opens every pipe, writes a piece to each in turn, and closes none until all are written."""
+    pipes = {name: open(name, "wb", buffering=0) for name in tracks}
+    for at in range(0, max(map(len, tracks.values())), 1000):
+        for name, track in tracks.items():
+            pipes[name].write(track[at:at + 1000])
+    for pipe in pipes.values():
+        pipe.close()
+
+
+def check_one_writer():
+    names = ["ann", "bo", "cy"]
+    for order in itertools.permutations(names):
+        tracks = {}
+        for name in order:
+            samples = rng.randbytes(rng.randrange(300_000))  # Most are more than a pipe holds.
+            tracks[name] = wav(samples, len(samples))
+            Path(name).write_bytes(tracks[name])
+        expected = run(names)
+        assert expected[0] == 0
+
+        for name in names:
+            os.remove(name)
+            os.mkfifo(name)
+        threading.Thread(target=write_in_step, args=[tracks], daemon=True).start()
+        assert run(names) == expected, f"pipes opened as {order}"
+        for name in names:
+            os.remove(name)
+
+
 check_sizes()
+check_one_writer()
