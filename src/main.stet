@@ -60,18 +60,25 @@ fn run(options: Options) {
     every file in options.tracks { io.is_same_file(file.path(), out) returned false }
   }
 
-  var speakers = Tracks()
   for file in options.tracks {
     if io.is_same_file(file.path(), options.out.path()) { fail OutputIsInput {} }
-    speakers.add(file.path(), file.text())
   }
 
+  var speakers = open_tracks(options.tracks)
   format = speakers.format()
   outcome = play(edit speakers, options.settings(format), options.out.path())
   io.with_stdout(print => print(report.listing(outcome, speakers.names, format)))
   for warning in report.warnings(outcome, speakers.names, format) {
     Log.line("one-voice: {system.unquoted_line(warning)}")
   }
+}
+
+// Opens them all before it reads any, since a program that writes several pipes may do the same.
+fn open_tracks(files: [cli.File]) -> Tracks {
+  readers = files.map(file => io.reader(file.path()))
+  var speakers = Tracks()
+  for index, reader in take readers { speakers.add(take reader, files[index].text()) }
+  speakers
 }
 
 fn play(edit speakers: Tracks, settings: Settings, out: Path) -> Outcome {

@@ -18,8 +18,8 @@ pub type Recording {
 }
 
 // Reads as far as the first sample.
-pub fn Recording.open(path: Path) -> Recording {
-  var reader = io.reader(path), found: Layout? = none
+pub fn Recording.new(take reader: io.Reader) -> Recording {
+  var found: Layout? = none
   is_wav = reader.fill(12) >= 12
     and reader.buffered().starts_with("RIFF")
     and reader.buffered()[8..].starts_with("WAVE")

@@ -20,7 +20,7 @@ fn riff(sections: [u8]) -> List<u8> { section("RIFF", concat(["WAVE", sections])
 // Returns the chunks in the order that they're read.
 fn chunks_of(file: [u8]) -> List<Text> {
   io.save("in.wav", file)
-  var input = Recording.open("in.wav"), found = List<Text>()
+  var input = Recording(io.reader("in.wav")), found = List<Text>()
   var chunks = List.filled(input.layout.channels, List<u8>())
   loop {
     input.read(edit chunks)

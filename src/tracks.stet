@@ -1,5 +1,6 @@
 // All the speakers' tracks, read in step. Each channel of each recording is one speaker.
 
+import io
 import ./recording { Recording }
 import ./sound { Format }
 
@@ -16,8 +17,8 @@ pub fn Tracks.new() -> Tracks { Tracks {} }
 
 pub fn Tracks.format(self) -> Format { @recordings[0].layout.format }
 
-pub fn Tracks.add(edit self, path: Path, name: Str) {
-  added = Recording.open(path)
+pub fn Tracks.add(edit self, take reader: io.Reader, name: Str) {
+  added = Recording(take reader)
   layout = added.layout
   if not @recordings.is_empty() and layout.format != @format() {
     fail Mismatch { name, found: layout.format, expected: @format() }

@@ -12,7 +12,7 @@ with Fs, Disk, FileInfo, FileControl = FakeDisk.new(), Stdin = FakeStdin.new("")
 fn read_channels(file: [u8]) -> List<List<u8>> {
   io.save("in.wav", file)
   var tracks = Tracks()
-  tracks.add("in.wav", "in.wav")
+  tracks.add(io.reader("in.wav"), "in.wav")
   var found = List.filled(tracks.names.size, List<u8>())
   while tracks.read() {
     for channel, chunk in tracks.chunks { found[channel].extend(chunk) }
