@@ -15,8 +15,9 @@ import ./report
 import ./sound { Decibels, Format, Span }
 import ./tracks { Mismatch, Tracks }
 
-// The output is the only file that's ever changed.
+// The output is the only file that's ever changed, and only by `run`, which checks it first.
 claim never uses files except [files.read, output.save]
+claim never uses output.save except [run]
 
 const program = "one-voice"
 

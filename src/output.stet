@@ -1,6 +1,6 @@
 // Saves the output as a WAV file, without holding it in memory.
 
-import file_changes
+import file_changes { Writer }
 import io
 import ./sound { Format }
 import ./wav
@@ -8,6 +8,16 @@ import ./wav
 // Saves the samples that `fill` passes to its argument. If it fails, any old file is left alone.
 pub fn save<E>(path: Path, format: Format, fill: fn(fn([u8]) fails io.Error) fails E | io.Error)
     fails E | io.Error {
+  // The old file is touched only by the library's save, which replaces it whole or not at all.
+  claim never uses files except [
+    files.read,
+    file_changes.save_by_writer,
+    Writer.add,
+    Writer.rewrite,
+  ]
+  claim before file_changes.save_by_writer(saved, _, _) { identical(saved, path) }
+  claim file_changes.save_by_writer.calls.size == 1
+
   file_changes.save_by_writer(path, (edit file) => {
     // The header comes before the size is known, so it's written twice.
     file.add(wav.header(format, 0))
