@@ -41,7 +41,7 @@ These hold for any number of speakers, any sound and any options. They start at 
 
 - Every chunk of speech, and of its lead-in and tail, is played byte for byte during its own remark's turn, or else is listed as lost.
 - Remarks never overlap, are played in the order that their lead-ins began, and are never played before they were spoken.
-- Each played row is one whole remark. Where the row says that it was played, the output has just the chunks that were kept of it, once each and in order. The rest of the output is silence.
+- Each played row is one whole remark, and no remark has two. Where the row says that it was played, the output has just the chunks that were kept of it, once each and in order. The rest of the output is silence, and it lasts at least as long as the tracks.
 - Only pauses are trimmed from a remark, and a played remark's spoken length is its played, trimmed and lost lengths together.
 - Sound is lost only when the pool is full. The lost rows cover just the lost chunks, once each, with their speakers.
 - A playing remark always has its next chunk.

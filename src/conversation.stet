@@ -132,6 +132,10 @@ pub fn Conversation.finish<E>(take self, write: fn([u8]) fails E) -> Outcome fai
     }
   }
 
+  claim if succeeds {
+    every each in @detectors { result.output.size >= each.track.size }
+  }
+
   // The main promise, in terms of just the input, the output and the list: speech and what's near
   // it is played unchanged in its own remark's turn, unless it's listed as lost.
   claim if succeeds {

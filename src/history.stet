@@ -15,6 +15,7 @@ pub spec fn is_faithful(outcome: Outcome, silent_byte: u8) -> Bool {
   leaves_nothing_out(played, lost, tracks)
     and lists_losses(lost, tracks)
     and are_apart(lost)
+    and are_played_once(played)
     and is_silent_between(played, output, silent_byte)
     and every row in played {
       tracks.get(row.speaker) is some(track)
@@ -54,6 +55,15 @@ pub spec fn are_apart(losses: [Lost]) -> Bool {
   every j, later in losses {
     every i in 0..j {
       losses[i].speaker != later.speaker or losses[i].spoken.to <= later.spoken.from
+    }
+  }
+}
+
+// No remark has two rows.
+pub spec fn are_played_once(rows: [Played]) -> Bool {
+  every j, later in rows {
+    every i in 0..j {
+      rows[i].speaker != later.speaker or rows[i].spoken.from < later.spoken.from
     }
   }
 }

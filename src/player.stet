@@ -65,6 +65,14 @@ pub type Player {
       and every done in @played { done.spoken.from <= @queue[i].spoken.from }
   }
 
+  // None of them has two turns.
+  claim history.are_played_once(@played)
+  claim every i in 0..@queue.size {
+    spec (speaker, from) = (@queue[i].speaker, @queue[i].spoken.from)
+    (every j in 0..i { @queue[j].speaker != speaker or @queue[j].spoken.from < from })
+      and every done in @played { done.speaker != speaker or done.spoken.from < from }
+  }
+
   claim if @playing_since is some(since) {
     @queue.size > 0 and @queue[0].spoken.from <= since <= @now
   }
