@@ -5,6 +5,7 @@ import server/scenarios {
   CommandResult, check_concurrent, read_file_bytes, run_command, start_command, write_file,
 }
 import ./player { Stretch }
+import ./samples { from_hex }
 import ./sound { Encoding }
 import ./wav
 
@@ -90,6 +91,25 @@ test "a track that's too quiet, or empty, gets a warning" with scenarios {
     }
 
     expect read_file_bytes("out") == track(" ".repeat(drawing.size))
+  })
+}
+
+// A thorough run also damages this file, to look for panics.
+test "a file with every part of the format is played" with scenarios {
+  call = concat([
+    "RIFF\u{76}\0\0\0WAVEJUNK\u{1}\0\0\0\0\0fmt \u{28}\0\0\0",
+    from_hex("feff 0200 e8030000 70170000 0600 1800 1600 1800 03000000"),
+    from_hex("01000000 0000 1000 8000 00aa00389b71"),
+    "fact\u{4}\0\0\0\u{2}\0\0\0data\u{c}\0\0\0AAAUUUaaauuu",
+    "LIST\u{10}\0\0\0INFOINAM\u{4}\0\0\0Ann\0TAGOur first call",
+  ])
+
+  with_tool(() => {
+    write_file("call", call)
+    expect run_command("call -o out").exit_code == 0
+    header = wav.header(Format { rate: 1000, encoding: :signed24 }, 60)
+    rest = "\0".repeat(24)
+    expect read_file_bytes("out") == concat([header, "AAAaaa", rest, "UUUuuu", rest])
   })
 }
 

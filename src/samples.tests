@@ -1,5 +1,6 @@
 // Helpers for tests that make their own sound.
 
+import codec
 import ./sound { Encoding }
 
 // Encodes a sample from -1 to just under 1.
@@ -15,4 +16,8 @@ pub fn sample(encoding: Encoding, value: F64) -> List<u8> {
 // Encodes samples from -128 to 127, which every encoding holds exactly.
 pub fn encode(encoding: Encoding, levels: [Int]) -> List<u8> {
   levels.flat_map(level => sample(encoding, F64(level) / 128.0))
+}
+
+pub fn from_hex(text: Str) -> List<u8> {
+  codec.from_hex(text.replace(" ", "")) else panic("not hex")
 }

@@ -1,3 +1,4 @@
+import math { tau }
 import ./samples { sample }
 
 fn square_wave(encoding: Encoding, low: F64, high: F64, samples: Int = 80) -> List<u8> {
@@ -36,4 +37,20 @@ test "times are exact at a rate that 100 doesn't divide" {
   expect format.chunk_samples() == 221 and format.chunk_bytes() == 663
   expect format.hundredths(22_050) == 22_100 and format.chunks_in(221s) == 22_050
   expect format.chunks_in(0s) == 0 and format.chunks_in(1us) == 1
+}
+
+type Loudness = Int where -100 <= it <= -4
+
+test "a tone is measured at its own level" (format: Format, level: Loudness, phase: u8) {
+  // Rounding to a sample's last bit would drown a tone that's much softer than this.
+  softest = 36 - 48 * format.encoding.sample_bytes
+  decibels = max(level, softest)
+  peak = F64(2).sqrt() * F64(10).pow(F64(decibels) / 20.0)
+  count = format.chunk_samples()
+  tone = List.filled_by(count, i => {
+    sample(format.encoding, 0.1 + peak * (2.0 * tau * F64(i) / F64(count) + F64(phase)).sin())
+  })
+
+  ratio = format.encoding.power(tone.join([])) / power_of(decibels)
+  expect (10.0 * ratio.log10()).abs() < 0.15
 }

@@ -1,8 +1,6 @@
-import codec
+import ./samples { from_hex }
 
 const telephone = Format { rate: 8000, encoding: :signed16 }
-
-fn from_hex(text: Str) -> List<u8> { codec.from_hex(text.replace(" ", "")) else panic("not hex") }
 
 test "a header, worked by hand" {
   expect header(telephone, 160) == concat([
