@@ -31,7 +31,7 @@ Remarks wait in a pool of a fixed size. If it fills, the list says what was lost
 | `--catch-up` | 5s | The backlog at which pauses are trimmed to nothing. |
 | `--pool` | 60s | How much sound can wait, for all speakers together. |
 
-It exits with 0 if the track and the list were written, even if sound was lost, with 1 if something couldn't be read or written, and with 2 for a wrong command line.
+It exits with 0 if the track and the list were written, even if sound was lost, with 1 if something couldn't be read or written, and with 2 for a wrong command line. It exits with 102 if the options need more memory than there is, and with 141 if the list's reader goes away.
 
 ## How it works
 Sound moves in chunks of 10 ms. For each speaker, src/detector.stet labels them as speech, lead-in, tail, pause or idle. src/player.stet links each remark's chunks into a chain in src/pool.stet, and plays the oldest chain. Tracks are streamed, so an hour of three speakers at 48 kHz takes about a second, and 14 MB of memory.
@@ -57,6 +57,7 @@ Outside that path, two more things are proved:
 ## What's only tested
 - How much of each pause is kept for its backlog, inside a remark and between two, that a remark waits no longer than that, and who is played first in a tie. These are tested on drawn examples, and on generated conversations in every encoding, at rates where a chunk isn't exactly 10 ms, and with tracks that end at different times.
 - Reading WAV files and splitting their channels, turning the options into chunks, passing the player's chunks to the output file, and printing the list. These are tested by running the command on generated files, and on an hour's call through the built program.
+- That a track is read whole or refused, whatever size its header gives, and that pipes are read as files are.
 - Measuring loudness, and turning decibels into power. All test sound is synthetic, so the defaults haven't been tuned on real voices.
 - That the output is saved whole or not at all, under simulated crashes, disk faults and a second run.
 - That a run comes to an end. The proofs say what's true of one that does.
