@@ -31,7 +31,7 @@ Remarks wait in a pool of a fixed size. If it fills, the list says what was lost
 | `--catch-up` | 5s | The backlog at which pauses are trimmed to nothing. |
 | `--pool` | 60s | How much sound can wait, for all speakers together. |
 
-It exits with 0 if the track and the list were written, even if sound was lost, with 1 if something couldn't be read or written, and with 2 for a wrong command line. It exits with 102 if the options need more memory than there is, and with 141 if the list's reader goes away.
+It exits with 0 if the track and the list were written, even if sound was lost, with 1 if something couldn't be read or written, and with 2 for a wrong command line. It exits with 102 if the options need more memory than there is. If the list goes to a pipe that's closed, the track is still saved, and it exits with 1, or with 141 if that happens partway through the list.
 
 ## How it works
 Sound moves in chunks of 10 ms. For each speaker, src/detector.stet labels them as speech, lead-in, tail, pause or idle. src/player.stet links each remark's chunks into a chain in src/pool.stet, and plays the oldest chain. Tracks are streamed, so an hour of three speakers at 48 kHz takes about a second, and 14 MB of memory.
