@@ -151,6 +151,19 @@ test "a track is never overwritten" with scenarios {
   })
 }
 
+fn refused_to_replace(name: Str) -> CommandResult {
+  advice = "choose another --out, or add --force to replace it (see --help)"
+  CommandResult { exit_code: 2, stderr: "one-voice: {name} already exists, so {advice}\n" }
+}
+
+test "forgetting the output's name doesn't destroy the first recording" with scenarios {
+  with_tool(() => {
+    refusal = run_command("-o ann bo")
+    expect read_file_bytes("ann") == track("..ABCDEFGH......")
+    expect refusal == refused_to_replace("ann")
+  })
+}
+
 test "a wrong command line is refused" with scenarios {
   with_tool(() => {
     for options in ["--pool 0s", "--pool 25h", "--tail -1s", "--threshold 1", "--threshold -121"] {
