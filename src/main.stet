@@ -26,6 +26,7 @@ const program = "one-voice"
 data Options {
   tracks: Files,
   out: cli.File,              // the WAV file to write
+  force: Bool,                // replace OUT if it exists
   threshold: Decibels = -45,  // sound this loud is speech, in dBFS
   lead_in: Span = 150ms,      // how much to keep before speech
   tail: Span = 150ms,         // how much to keep after speech
@@ -59,6 +60,12 @@ fn run(options: Options) {
   // Nothing is saved until every track has been found to be some other file.
   claim before output.save(out, _, _) {
     every file in options.tracks { io.is_same_file(file.path(), out) returned false }
+  }
+
+  // Without --force, nothing is saved until it has been found that no file is there.
+  claim before output.save(out, _, _) {
+    options.force
+      or any io.stat(path) returned found { identical(path, out) and found?.kind != :file }
   }
 
   for file in options.tracks {
