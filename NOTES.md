@@ -6,7 +6,6 @@
 - **How should a remark be listed when its start is lost?** Its `late` counts from the lost start, and it has a played row even if only its silent tail survived. It could instead count from what's played, and have only `lost` rows if no speech is left.
 - **Should pauses that are already waiting be trimmed as the backlog grows?** They aren't, so the first pauses of a remark are kept however late it's played, and take room even in a full pool.
 - **Should a track whose header has the wrong size be played anyway?** It's refused, so that no speech goes missing unnoticed. That includes a file saved from a pipe with a placeholder near 2 GiB. It could instead be read to its end, with a warning.
-- **Should an output that already exists be refused?** It's replaced unless it's one of the tracks. So `one-voice -o *.wav`, with the output's name forgotten, replaces the first recording.
 
 ## Rules that must always hold
 1. I never hear two people at once, and nobody's remark is interrupted by another.
@@ -15,7 +14,7 @@
 4. Sound is lost only when the pool is full, and every lost stretch is listed with its speaker.
 5. The list tells the truth about when each remark was played, and how late.
 6. The sound that waits never takes more room than the pool, however long the conversation.
-7. The recordings that I give as tracks are never overwritten, and a failed run leaves no half-written track.
+7. Without `--force`, no file that I had when the run started is changed. A track is never changed, even with it, and a failed run leaves no half-written track.
 
 ## Other rules
 - Remarks whose speech begins in the same 10 ms chunk play in the order of the command line, and then of the channels.
@@ -31,5 +30,8 @@
 - A track with fewer samples than its header says is refused, unless the size is a placeholder for an unknown one. In a file that's only 0xffffffff, and in a pipe it's any size within 64 KiB of 2 or 4 GiB.
 - A track with more samples than its header says is refused too. After the samples it may have only other whole sections, zeros, an ID3 or APE tag, or up to 7 stray bytes.
 - A track may be a pipe, which is read until it's closed. Tracks are read in step, so a program that writes several has to write them in step too.
-- The output has to be a file. One of over 4 GiB has an unknown size in its header.
+- The output has to be a file, with or without `--force`. One of over 4 GiB has an unknown size in its header.
+- An output that's one of the tracks is reported first, then one that exists, and then a track that can't be opened.
+- An output that's a link is followed, and the link stays. One that leads to nothing needs no `--force`.
+- If standard output is redirected to a file, `-o /dev/stdout` is a link to a file that exists. With `--force` it's refused as a device.
 - A run that's killed outright or runs out of memory leaves a hidden temporary file beside the output, until the next run with that output.

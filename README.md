@@ -12,6 +12,8 @@ Build it with `stet release -o out/one-voice`. Then:
 
 The tracks are WAV files that start at the same moment, with the same sample rate and the same kind of sample: 8, 16, 24 or 32-bit integers, or 32-bit floats. Each channel is a speaker, so a call recorded in stereo needs only its one file, and a stereo recording of one person should be made mono first.
 
+If the output names a file that exists, even an empty one or through a link, the run is refused. Add `--force` to replace that file, whole or not at all. An output that's one of the tracks is always refused. It only looks when the run starts, so a file that appears under that name during the run is replaced, even without `--force`.
+
 Remarks wait in a pool of a fixed size. If it fills, the list says what was lost:
 
     $ out/one-voice ann.wav bo.wav -o both.wav --pool 2s
@@ -31,7 +33,7 @@ Remarks wait in a pool of a fixed size. If it fills, the list says what was lost
 | `--catch-up` | 5s | The backlog at which pauses are trimmed to nothing. |
 | `--pool` | 60s | How much sound can wait, for all speakers together. |
 
-It exits with 0 if the track and the list were written, even if sound was lost, with 1 if something couldn't be read or written, and with 2 for a wrong command line. It exits with 102 if the options need more memory than there is. If the list goes to a pipe that's closed, the track is still saved, and it exits with 1, or with 141 if that happens partway through the list.
+It exits with 0 if the track and the list were written, even if sound was lost, with 1 if something couldn't be read or written, and with 2 for a wrong command line, which includes an output that's refused because it exists or is a track. It exits with 102 if the options need more memory than there is. If the list goes to a pipe that's closed, the track is still saved, and it exits with 1, or with 141 if that happens partway through the list.
 
 ## How it works
 Sound moves in chunks of 10 ms. For each speaker, src/detector.stet labels them as speech, lead-in, tail, pause or idle. src/player.stet links each remark's chunks into a chain in src/pool.stet, and plays the oldest chain. Tracks are streamed, so an hour of three speakers at 48 kHz takes about a second, and 14 MB of memory.
@@ -51,7 +53,7 @@ These hold for any number of speakers, any sound and any options. They start at 
 
 Outside that path, two more things are proved:
 
-- Saving the output is the only change to any file, and it starts only after each track has been found to be a different file.
+- Saving the output is the only change to any file, and it starts only after each track has been found to be a different file. Without `--force`, it also starts only after the system has reported no file at the output's path.
 - Parsing a WAV file's format section can't crash.
 
 ## What's only tested
@@ -59,6 +61,7 @@ Outside that path, two more things are proved:
 - Reading WAV files and splitting their channels, turning the options into chunks, passing the player's chunks to the output file, and printing the list. These are tested by running the command on generated files, and on an hour's call through the built program.
 - That a track is read whole or refused, whatever size its header gives, and that pipes are read as files are.
 - Measuring loudness, and turning decibels into power. All test sound is synthetic, so the defaults haven't been tuned on real voices.
+- Reading `--force` from the command line, which error comes first, and what happens when the output is a link, a folder, a pipe or a device. These are tested on real files.
 - That the output is saved whole or not at all, under simulated crashes, disk faults and a second run.
 - That a run comes to an end. The proofs say what's true of one that does.
 

@@ -55,6 +55,7 @@ fn Options.settings(self, format: Format) -> Settings {
 }
 
 data OutputIsInput {}
+data OutputExists {}
 
 fn run(options: Options) {
   // Nothing is saved until every track has been found to be some other file.
@@ -71,6 +72,9 @@ fn run(options: Options) {
   for file in options.tracks {
     if io.is_same_file(file.path(), options.out.path()) { fail OutputIsInput {} }
   }
+
+  // A folder, a pipe or a device is left for the save to refuse, since --force wouldn't help.
+  if not options.force and io.stat(options.out.path())?.kind == :file { fail OutputExists {} }
 
   var speakers = open_tracks(options.tracks)
   format = speakers.format()
@@ -103,11 +107,17 @@ fn play(edit speakers: Tracks, settings: Settings, out: Path) -> Outcome {
 
 fn report_error(message: Str) -> u8 { io.report(1, "one-voice: {system.unquoted_line(message)}") }
 
+fn already_exists(out: cli.File) -> LogLine {
+  name = system.unquoted_line(out.text())
+  "{name} already exists, so choose another --out, or add --force to replace it"
+}
+
 fn run_command_line() -> u8 {
   options = cli.read<Options>(program) catch e { return cli.report(e) }
   run(options) catch failure {
     return match failure {
       OutputIsInput(_) => cli.report(cli.invalid(program, "--out is one of the tracks"))
+      OutputExists(_) => cli.report(cli.invalid(program, already_exists(options.out)))
       Unusable(e) => report_error("{e.name}: {e.problem.message}")
       Mismatch(e) => report_error("{e.name}: it's {e.found}, but the first track is {e.expected}")
       io.Error(e) => report_error(e.unquoted())

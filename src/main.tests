@@ -123,10 +123,10 @@ test "a track that can't be used is named, and the old output is kept" with scen
     write_file("text", "This is not a sound.")
     write_file("short", track("ABC")[..300])
     write_file("other", wav.header(Format { rate: 8000, encoding: :signed16 }, 0))
-    expect run_command("ann x -o out") == failed_with("x: no such file or folder")
-    expect run_command("ann text -o out") == failed_with("text: it isn't a WAV file")
-    expect run_command("ann short -o out") == failed_with("short: it has been cut short")
-    expect run_command("ann other -o out")
+    expect run_command("ann x -o out --force") == failed_with("x: no such file or folder")
+    expect run_command("ann text -o out --force") == failed_with("text: it isn't a WAV file")
+    expect run_command("ann short -o out --force") == failed_with("short: it has been cut short")
+    expect run_command("ann other -o out --force")
       == failed_with("other: it's 8000 Hz, 16-bit, but the first track is 1000 Hz, 8-bit")
     expect read_file_bytes("out") == track("Z")
   })
@@ -145,7 +145,7 @@ test "a track with more samples than its header says is refused" with scenarios 
 
 test "a track is never overwritten" with scenarios {
   with_tool(() => {
-    refusal = run_command("ann bo -o ./bo")
+    refusal = run_command(each("ann bo -o ./bo", "ann bo -o ./bo --force"))
     expect refusal.exit_code == 2 and refusal.stderr.contains("--out is one of the tracks")
     expect read_file_bytes("bo") == track("....UV....WX")
   })
@@ -161,6 +161,45 @@ test "forgetting the output's name doesn't destroy the first recording" with sce
     refusal = run_command("-o ann bo")
     expect read_file_bytes("ann") == track("..ABCDEFGH......")
     expect refusal == refused_to_replace("ann")
+  })
+}
+
+// A track with a constant offset, in which a wave sounds for one stretch. Times are in hundredths
+// of a second.
+fn tone_track(wave: Str, from: Size, to: Size, length: Size) -> List<u8> {
+  tone = wave.repeat(11 * (to - from) / wave.size)
+  samples = concat(["n".repeat(11 * from), tone, "n".repeat(11 * (length - from) - tone.size)])
+  concat([wav.header(Format { rate: 1100, encoding: :unsigned8 }, samples.size), samples])
+}
+
+test "an earlier output is replaced only with --force" with scenarios {
+  with_tool(() => {
+    write_file("ann.wav", tone_track("bz", from: 50, to: 170, length: 240))
+    write_file("bo.wav", tone_track("fv", from: 100, to: 160, length: 240))
+    expect run_command("-o ann.wav bo.wav") == refused_to_replace("ann.wav")
+
+    first = """
+      speaker  spoken           played            late  trimmed
+      ann.wav  0:00.35-0:01.85  0:00.35-0:01.85  0.00s    0.00s
+      bo.wav   0:00.85-0:01.75  0:01.85-0:02.75  1.00s    0.00s
+
+      """
+    expect run_command("ann.wav bo.wav -o both.wav") == CommandResult { stdout: first }
+    expect run_command("ann.wav missing.wav -o both.wav") == refused_to_replace("both.wav")
+
+    second = """
+      speaker  spoken           played            late  trimmed
+      bo.wav   0:00.85-0:01.75  0:00.85-0:01.75  0.00s    0.00s
+
+      """
+    expect run_command("bo.wav -o both.wav --force") == CommandResult { stdout: second }
+
+    read_back = """
+      speaker   spoken           played            late  trimmed
+      both.wav  0:00.85-0:01.75  0:00.85-0:01.75  0.00s    0.00s
+
+      """
+    expect run_command("both.wav -o again.wav --force") == CommandResult { stdout: read_back }
   })
 }
 
@@ -187,15 +226,26 @@ test "whatever fails, the output is the old track or the whole new one" with sce
   with_tool(() => {
     write_file("out", track("Z"))
     var exit_code = 1
-    simulate(() => { exit_code = run_command("{both} --catch-up 300ms").exit_code })
+    simulate(() => {
+      exit_code = run_command("{both} --catch-up 300ms --force").exit_code
+    })
 
     found = read_file_bytes("out")
     expect found == track(" .ABCDEFGH..UV..WX ") or (exit_code != 0 and found == track("Z"))
   })
 }
 
-test "two runs that write one file act as if one ran after the other" with scenarios {
-  with_tool(() => check_concurrent("ann -o out", each("bo -o out", "ann -o out --tail 0s")))
+test "whatever fails, a file is kept without --force" with scenarios {
+  with_tool(() => {
+    write_file("out", track("Z"))
+    simulate(() => { expect run_command(both).exit_code != 0 })
+    expect read_file_bytes("out") == track("Z")
+  })
+}
+
+test "two forced runs that write one file act as if one ran after the other" with scenarios {
+  other = each("bo -o out", "ann -o out --tail 0s")
+  with_tool(() => check_concurrent("ann -o out --force", "{other} --force"))
 }
 
 // The proofs start at the speakers' chunks, and stop at the output's chunks and the outcome. The

@@ -24,6 +24,10 @@ LINKS = {
     "to-folder": "folder",
     "to-pipe": "pipe",
 }
+HARD_LINK_NOTICE = (  # This comes from the library's save.
+    "A saved file had other names (hard links), which still have the old contents."
+    " (said once an hour)\n"
+)
 
 
 def files_in(top):
@@ -54,7 +58,7 @@ def run(*arguments):
 
 
 def saved(name):
-    return 0, "", {name: TRACK}
+    return 0, HARD_LINK_NOTICE if name in ["bo", "also-bo"] else "", {name: TRACK}
 
 
 def failed(message):

@@ -14,11 +14,13 @@ grep -q '^/dev/stdin  0:00.00-0:00.01  0:00.00-0:00.01 ' list
 
 # In a file, that size is taken at its word.
 streamed > short.wav
-if "$PROGRAM" short.wav -o out.wav 2> err; then exit 1; fi
+if "$PROGRAM" short.wav -o out.wav --force 2> err; then exit 1; fi
 grep -q 'cut short' err
 
 # So is a size of 3 GiB in a pipe, since that's no placeholder.
-if { head -c 40 short.wav; printf '\0\0\0\300\0\377'; } | "$PROGRAM" /dev/stdin -o out.wav 2> err; then
+if { head -c 40 short.wav; printf '\0\0\0\300\0\377'; } |
+  "$PROGRAM" /dev/stdin -o out.wav --force 2> err
+then
   exit 1
 fi
 grep -q 'cut short' err
