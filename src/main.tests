@@ -203,6 +203,44 @@ test "an earlier output is replaced only with --force" with scenarios {
   })
 }
 
+fn with_hum(scene: fn()) {
+  with_tool(() => {
+    write_file("ann.wav", tone_track("bz", from: 50, to: 170, length: 240))
+    write_file("hum.wav", tone_track("mo", from: 20, to: 5991, length: 6052))
+    scene()
+  })
+}
+
+test "a track that hums for over a minute is named before the one that lost sound" with scenarios {
+  with_hum(() => {
+    stdout = """
+      speaker  spoken           played             late  trimmed
+      hum.wav  0:00.05-1:00.06  0:00.05-1:00.06   0.00s    0.00s
+      ann.wav  0:00.35-0:01.85  1:00.06-1:01.05  59.71s    0.00s
+      ann.wav  0:01.34-0:01.85  lost
+
+      """
+    stderr = """
+      one-voice: hum.wav: one remark lasts 60.01s, so if that is noise, try a higher --threshold
+      one-voice: ann.wav: 0.51s was lost, so try a larger --pool
+
+      """
+    expect run_command("ann.wav hum.wav -o both.wav --pool 1s") == CommandResult { stdout, stderr }
+  })
+}
+
+test "a remark of exactly a minute gets no warning" with scenarios {
+  with_hum(() => {
+    stdout = """
+      speaker  spoken           played             late  trimmed
+      hum.wav  0:00.05-1:00.05  0:00.05-1:00.05   0.00s    0.00s
+      ann.wav  0:00.35-0:01.84  1:00.05-1:01.54  59.70s    0.00s
+
+      """
+    expect run_command("ann.wav hum.wav -o again.wav --tail 140ms") == CommandResult { stdout }
+  })
+}
+
 test "a wrong command line is refused" with scenarios {
   with_tool(() => {
     for options in ["--pool 0s", "--pool 25h", "--tail -1s", "--threshold 1", "--threshold -121"] {
