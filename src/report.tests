@@ -1,4 +1,6 @@
+import random
 import ./player { Lost, Played }
+import ./sound { Rate }
 
 fn stretch(from: Size, to: Size) -> Stretch { Stretch { from, to } }
 
@@ -23,4 +25,64 @@ test "remarks and lost stretches are listed in the order they began" {
 test "times don't drift where a chunk is a little over 10 ms" {
   expect times(stretch(0, 360_000), Format { rate: 22_050, encoding: :signed16 })
     == "0:00.00-60:08.16"
+}
+
+// Most of these remarks last within a chunk or two of a minute. Little of each is played.
+fn draw_outcome(edit rng: random.Rng, speakers: Size, format: Format) -> Outcome {
+  var outcome = Outcome { played: [], lost: [] }
+  for _ in 0..rng.below(10) {
+    (speaker, from) = (rng.below(speakers), rng.below(100_000))
+    chunks = if rng.below(3) == 0 {
+      2 + rng.below(12_000)
+    } else {
+      format.chunks_in(60s) - 2 + rng.below(4)
+    }
+
+    spoken = stretch(from, from + chunks)
+    if rng.below(4) == 0 {
+      outcome.lost.push(Lost { speaker, spoken })
+    } else {
+      played = stretch(from, from + 1)
+      outcome.played.push(Played { speaker, spoken, played, trimmed: rng.below(chunks) })
+    }
+  }
+
+  outcome
+}
+
+test "the first warnings name just the speakers with a played remark of over a minute" (
+  rate: Rate,
+  seed: u32,
+) {
+  names: List<Text> = ["cy", "ann", "bo"]
+  format = Format { rate, encoding: :signed16 }
+  var rng = random.new(seed), expected = List<Text>()
+  outcome = draw_outcome(edit rng, names.size, format)
+  for speaker, name in names {
+    var hundredths = 0.0
+    for row in outcome.played.filter(each => each.speaker == speaker) {
+      samples = (row.spoken.to - row.spoken.from) * ((rate + 99) / 100)
+      hundredths = max(hundredths, (F64(samples * 100) / F64(rate)).round())
+    }
+
+    if hundredths > 6000.0 {
+      lasts = "{name}: one remark lasts {(hundredths / 100.0).to_fixed(2)}s"
+      expected.push("{lasts}, so if that is noise, try a higher --threshold")
+    }
+  }
+
+  found = warnings(outcome, names, format)
+  expect found == expected + found.filter(line => not line.contains("one remark"))
+}
+
+test "a remark's length is rounded before it's compared with a minute" {
+  // At this rate, these are 60.0049s and 60.0158s.
+  (chunks, count) = each((5515, 0), (5516, 1))
+  spoken = stretch(0, chunks)
+  outcome = Outcome {
+    played: [Played { speaker: 0, spoken, played: spoken, trimmed: 0 }],
+    lost: [],
+  }
+
+  expect warnings(outcome, ["ann"], Format { rate: 1011, encoding: :signed16 }).size == count
 }
