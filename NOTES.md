@@ -2,7 +2,6 @@
 
 ## Open questions
 - **What should be lost when the pool fills?** The spec says only that it's listed. Sound that's already waiting is kept, and new sound is lost, from the remarks that began last.
-- **What is silence?** Here it's anything below a fixed level, which an option sets. A track whose background noise is above that level is one endless remark, and everyone else waits for it.
 - **How should a remark be listed when its start is lost?** Its `late` counts from the lost start, and it has a played row even if only its silent tail survived. It could instead count from what's played, and have only `lost` rows if no speech is left.
 - **Should pauses that are already waiting be trimmed as the backlog grows?** They aren't, so the first pauses of a remark are kept however late it's played, and take room even in a full pool.
 - **Should a track whose header has the wrong size be played anyway?** It's refused, so that no speech goes missing unnoticed. That includes a file saved from a pipe with a placeholder near 2 GiB. It could instead be read to its end, with a warning.
@@ -15,6 +14,7 @@
 5. The list tells the truth about when each remark was played, and how late.
 6. The sound that waits never takes more room than the pool, however long the conversation.
 7. Without `--force`, no file that I had when the run started is changed. A track is never changed, even with it, and a failed run leaves no half-written track.
+8. The warning about noise names every speaker who has a played remark of over a minute, and nobody else.
 
 ## Other rules
 - Remarks whose speech begins in the same 10 ms chunk play in the order of the command line, and then of the channels.
@@ -23,7 +23,9 @@
 - A silence in which nobody spoke is kept before a late remark, up to the same limit. The `trimmed` column counts only pauses inside a remark.
 - Between remarks the output is pure silence, without the tracks' background noise.
 - Listed times include the lead-in and the tail, and `late` is how late the remark started. A remark that's lost entirely has only `lost` rows.
-- Any chunk that's loud enough is speech, even a click. A constant offset in the samples doesn't count as loudness.
+- Silence is sound below `--threshold`, which is the same for every track. Any chunk that's loud enough is speech, even a click. A constant offset in the samples doesn't count as loudness.
+- The warning about noise gives the speaker's longest played remark as it was spoken, with its lead-in and tail and whatever was trimmed or lost. That's rounded as the list's lengths are, and exactly 60.00s gets no warning.
+- Warnings about noise come before all others, in the speakers' order, whether or not sound was lost.
 - A speaker with no speech at all gets a warning on standard error.
 - The channels of one file are named `call.wav:1`, `call.wav:2` and so on. A file may have up to 256, at 1,000 to 768,000 Hz, so that a damaged header can't ask for all the memory.
 - Shorter tracks are taken to end in silence. The output is a whole number of chunks, and at least as long as the longest track. Options' times are rounded up to whole chunks, and can't be over 24 hours.

@@ -24,6 +24,10 @@ Remarks wait in a pool of a fixed size. If it fills, the list says what was lost
     ann.wav  0:09.35-0:11.15  0:09.35-0:11.15  0.00s    0.00s
     one-voice: bo.wav: 0.83s was lost, so try a larger --pool
 
+A track whose background noise reaches the threshold is one long remark, and everyone else waits for it. So each speaker with a played remark of over a minute gets a warning, before any about the pool:
+
+    one-voice: b.wav: one remark lasts 1200.00s, so if that is noise, try a higher --threshold
+
 | Option | Default | What it sets |
 |-|-|-|
 | `--threshold` | -45 | The level, in dBFS, from which sound is speech. Raise it if noise runs remarks together. |
@@ -51,14 +55,16 @@ These hold for any number of speakers, any sound and any options. They start at 
 - The pool keeps the number of chunks that it was made with and never holds more, and adding or removing a chunk allocates nothing. The list's rows aren't in the pool, and grow with the conversation.
 - The limit on a pause is the longest pause when nothing waits, never rises with the backlog, and is zero from the catch-up backlog on.
 
-Outside that path, two more things are proved:
+Outside that path, three more things are proved:
 
 - Saving the output is the only change to any file, and it starts only after each track has been found to be a different file. Without `--force`, it also starts only after the system has reported no file at the output's path.
+- The check for noise picks out a speaker exactly when one of their played rows was spoken for over 60.00s, after rounding, and finds the longest.
 - Parsing a WAV file's format section can't crash.
 
 ## What's only tested
 - How much of each pause is kept for its backlog, inside a remark and between two, that a remark waits no longer than that, and who is played first in a tie. These are tested on drawn examples, and on generated conversations in every encoding, at rates where a chunk isn't exactly 10 ms, and with tracks that end at different times.
 - Reading WAV files and splitting their channels, turning the options into chunks, passing the player's chunks to the output file, and printing the list. These are tested by running the command on generated files, and on an hour's call through the built program.
+- That each speaker is checked for noise, and the warnings' words and order. These are tested on generated lists at any sample rate, and by running the command on a minute of hum.
 - That a track is read whole or refused, whatever size its header gives, and that pipes are read as files are.
 - Measuring loudness, and turning decibels into power. All test sound is synthetic, so the defaults haven't been tuned on real voices.
 - Reading `--force` from the command line, which error comes first, and what happens when the output is a link, a folder, a pipe or a device. These are tested on real files.

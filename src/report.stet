@@ -1,8 +1,11 @@
 // The list of what was played, how late, and what was lost.
 
 import unicode
-import ./player { Outcome, Stretch }
+import ./player { Outcome, Played, Stretch }
 import ./sound { Format }
+
+// A remark that lasts longer than this may be a track's background noise.
+const max_remark_hundredths = 6000
 
 // Returns a table with a row for each remark and each lost stretch, in the order they began.
 pub fn listing(outcome: Outcome, names: [Text], format: Format) -> Text {
@@ -35,6 +38,15 @@ pub fn listing(outcome: Outcome, names: [Text], format: Format) -> Text {
 // Returns advice for when a speaker may not have been heard, which is easy to miss in a long list.
 pub fn warnings(outcome: Outcome, names: [Text], format: Format) -> List<Text> {
   var found = List<Text>()
+
+  // Noise comes first, since it may be why another speaker lost sound.
+  for speaker, name in names {
+    if suspected_noise(outcome.played, speaker, format) is some(chunks) {
+      lasts = length(chunks, format)
+      found.push("{name}: one remark lasts {lasts}, so if that is noise, try a higher --threshold")
+    }
+  }
+
   for speaker, name in names {
     losses = outcome.lost.filter(lost => lost.speaker == speaker)
     if not losses.is_empty() {
@@ -46,6 +58,33 @@ pub fn warnings(outcome: Outcome, names: [Text], format: Format) -> List<Text> {
   }
 
   found
+}
+
+// Returns how many chunks the speaker's longest remark took to say, if that's over a minute.
+fn suspected_noise(remarks: [Played], speaker: Size, format: Format) -> Size? {
+  // Nobody with a remark of over a minute is missed, and none is longer than the one reported.
+  claim every remark in remarks {
+    if remark.speaker == speaker and remark.spoken.from <= remark.spoken.to {
+      spec chunks = remark.spoken.to - remark.spoken.from
+      if result is some(longest) { chunks <= longest } else { not is_over_a_minute(chunks, format) }
+    }
+  }
+
+  // Nobody else is blamed.
+  claim if result is some(chunks) {
+    is_over_a_minute(chunks, format) and any remark in remarks {
+      remark.speaker == speaker and remark.spoken.to - remark.spoken.from == chunks
+    }
+  }
+
+  own = remarks.filter(remark => remark.speaker == speaker)
+  longest = try own.map(remark => remark.spoken.to - remark.spoken.from).max()
+  if format.hundredths(longest) > max_remark_hundredths { longest } else { none }
+}
+
+// From 60.005s on, a length is rounded to more than 60.00s.
+spec fn is_over_a_minute(chunks: Int, format: Format) -> Bool {
+  chunks * format.chunk_samples() * 1000 >= 60_005 * format.rate
 }
 
 fn length(chunks: Size, format: Format) -> Text {

@@ -1,5 +1,5 @@
 import random
-import ./player { Lost, Played }
+import ./player { Lost }
 import ./sound { Rate }
 
 fn stretch(from: Size, to: Size) -> Stretch { Stretch { from, to } }
