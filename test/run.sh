@@ -54,3 +54,20 @@ code=0
 wait "$running" || code=$?
 [ "$code" -eq 143 ]
 [ -z "$(ls -A stopped)" ]
+
+# One that's killed leaves its temporary file. If that's given as a track, it's kept like any other.
+exec 3>&-
+"$PROGRAM" pipe -o stopped/out.wav 2> err &
+running=$!
+exec 3> pipe
+streamed >&3
+head -c 1000000 /dev/zero >&3
+kill -KILL "$running"
+if wait "$running"; then exit 1; fi
+leftover="stopped/$(ls -A stopped)"
+cp "$leftover" backup
+for flag in '' --force; do
+  if "$PROGRAM" "$leftover" -o stopped/out.wav $flag 2> err; then exit 1; fi
+  cmp "$leftover" backup
+  grep -q 'rename it first' err
+done
