@@ -36,4 +36,4 @@
 - An output that's one of the tracks is reported first, then one that exists, and then a track that can't be opened.
 - An output that's a link is followed, and the link stays. One that leads to nothing needs no `--force`.
 - If standard output is redirected to a file, `-o /dev/stdout` is a link to a file that exists. With `--force` it's refused as a device.
-- A run that's killed outright or runs out of memory leaves a hidden temporary file beside the output, until the next run with that output.
+- A run that's killed outright or runs out of memory leaves a hidden temporary file beside the output, until the next run that starts to save that output. A track with such a name is refused, so that it isn't removed.

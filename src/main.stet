@@ -3,6 +3,7 @@
 // Plays the remarks in the speakers' tracks one at a time, saves that as a track, and lists them.
 
 import cli
+import file_trees
 import io
 import sockets
 import system
@@ -56,6 +57,7 @@ fn Options.settings(self, format: Format) -> Settings {
 
 data OutputIsInput {}
 data OutputExists {}
+data TemporaryTrack { name: Text }
 
 fn run(options: Options) {
   // Nothing is saved until every track has been found to be some other file.
@@ -87,10 +89,19 @@ fn run(options: Options) {
 
 // Opens them all before it reads any, since a program that writes several pipes may do the same.
 fn open_tracks(files: [cli.File]) -> Tracks {
-  readers = files.map(file => io.reader(file.path()))
+  readers = files.map(open_track)
   var speakers = Tracks()
   for index, reader in take readers { speakers.add(take reader, files[index].text()) }
   speakers
+}
+
+fn open_track(file: cli.File) -> io.Reader {
+  // Saving the output removes the temporary file that a killed run left.
+  if file.path().name() is some(name) and file_trees.is_unfinished(name.bytes) {
+    fail TemporaryTrack { name: file.text() }
+  }
+
+  io.reader(file.path())
 }
 
 fn play(edit speakers: Tracks, settings: Settings, out: Path) -> Outcome {
@@ -118,6 +129,7 @@ fn run_command_line() -> u8 {
     return match failure {
       OutputIsInput(_) => cli.report(cli.invalid(program, "--out is one of the tracks"))
       OutputExists(_) => cli.report(cli.invalid(program, already_exists(options.out)))
+      TemporaryTrack(e) => report_error("{e.name}: it's a temporary file, so rename it first")
       Unusable(e) => report_error("{e.name}: {e.problem.message}")
       Mismatch(e) => report_error("{e.name}: it's {e.found}, but the first track is {e.expected}")
       io.Error(e) => report_error(e.unquoted())
