@@ -1,10 +1,7 @@
 # Notes
 
 ## Open questions
-- **What should be lost when the pool fills?** The spec says only that it's listed. Sound that's already waiting is kept, and new sound is lost, from the remarks that began last.
-- **How should a remark be listed when its start is lost?** Its `late` counts from the lost start, and it has a played row even if only its silent tail survived. It could instead count from what's played, and have only `lost` rows if no speech is left.
-- **Should pauses that are already waiting be trimmed as the backlog grows?** They aren't, so the first pauses of a remark are kept however late it's played, and take room even in a full pool.
-- **Should a track whose header has the wrong size be played anyway?** It's refused, so that no speech goes missing unnoticed. That includes a file saved from a pipe with a placeholder near 2 GiB. It could instead be read to its end, with a warning.
+- **Is a killed run's temporary file one of my files, under rule 7?** Here it's the program's own, so the next save of that output removes it, even without `--force`. It's safe when it's named as a track, but not when it's read through a link or standard input.
 
 ## Rules that must always hold
 1. I never hear two people at once, and nobody's remark is interrupted by another.
@@ -19,7 +16,8 @@
 ## Other rules
 - Remarks whose speech begins in the same 10 ms chunk play in the order of the command line, and then of the channels.
 - A remark keeps its turn through its own pauses. While it plays as it's spoken they can't be trimmed, since there's nothing to skip ahead to.
-- A pause is trimmed by the backlog at the time it's spoken. Its limit falls in a straight line from `--max-pause` to nothing, at `--catch-up` or at a full pool if that comes first.
+- A full pool keeps what's waiting, and loses the newest sound, from the remarks that began last.
+- A pause is trimmed by the backlog at the time it's spoken, and no further once it's waiting. Its limit falls in a straight line from `--max-pause` to nothing, at `--catch-up` or at a full pool if that comes first.
 - A silence in which nobody spoke is kept before a late remark, up to the same limit. The `trimmed` column counts only pauses inside a remark.
 - Between remarks the output is pure silence, without the tracks' background noise.
 - Listed times include the lead-in and the tail, and `late` is how late the remark started. A remark that's lost entirely has only `lost` rows.
@@ -30,7 +28,7 @@
 - The channels of one file are named `call.wav:1`, `call.wav:2` and so on. A file may have up to 256, at 1,000 to 768,000 Hz, so that a damaged header can't ask for all the memory.
 - Shorter tracks are taken to end in silence. The output is a whole number of chunks, and at least as long as the longest track. Options' times are rounded up to whole chunks, and can't be over 24 hours.
 - A track with fewer samples than its header says is refused, unless the size is a placeholder for an unknown one. In a file that's only 0xffffffff, and in a pipe it's any size within 64 KiB of 2 or 4 GiB.
-- A track with more samples than its header says is refused too. After the samples it may have only other whole sections, zeros, an ID3 or APE tag, or up to 7 stray bytes.
+- A track with more samples than its header says is refused too, and never played with a warning. After the samples it may have only other whole sections, zeros, an ID3 or APE tag, or up to 7 stray bytes.
 - A track may be a pipe, which is read until it's closed. Tracks are read in step, so a program that writes several has to write them in step too.
 - The output has to be a file, with or without `--force`. One of over 4 GiB has an unknown size in its header.
 - An output that's one of the tracks is reported first, then one that exists, and then a track that can't be opened.

@@ -12,7 +12,7 @@ Build it with `stet release -o out/one-voice`. Then:
 
 The tracks are WAV files that start at the same moment, with the same sample rate and the same kind of sample: 8, 16, 24 or 32-bit integers, or 32-bit floats. Each channel is a speaker, so a call recorded in stereo needs only its one file, and a stereo recording of one person should be made mono first.
 
-If the output names a file that exists, even an empty one or through a link, the run is refused. Add `--force` to replace that file, whole or not at all. An output that's one of the tracks is always refused. It only looks when the run starts, so a file that appears under that name during the run is replaced, even without `--force`.
+If the output names a file that exists, even an empty one or through a link, the run is refused. Add `--force` to replace that file, whole or not at all. An output that's one of the tracks is always refused. It only looks when the run starts, so a file that appears under that name during the run is replaced, even without `--force`. Saving also removes the hidden temporary file that a killed run left for the same output.
 
 Remarks wait in a pool of a fixed size. If it fills, the list says what was lost:
 
@@ -23,6 +23,8 @@ Remarks wait in a pool of a fixed size. If it fills, the list says what was lost
     bo.wav   0:04.12-0:04.95  lost
     ann.wav  0:09.35-0:11.15  0:09.35-0:11.15  0.00s    0.00s
     one-voice: bo.wav: 0.83s was lost, so try a larger --pool
+
+A remark has a played row if any of it was played, even just its tail, and `late` counts from its start as it was spoken, even if that start was lost. Its `lost` rows say what's missing.
 
 A track whose background noise reaches the threshold is one long remark, and everyone else waits for it. So each speaker with a played remark of over a minute gets a warning, before any about the pool:
 

@@ -81,6 +81,19 @@ test "when the pool fills, the lost stretch and its speaker are listed" with sce
   })
 }
 
+test "a remark that lost all but its tail has a played row, late from its start" with scenarios {
+  with_tool(() => {
+    write_file("bo", track(".........UV..."))
+    expect run_command("{both} --pool 10ms").stdout == """
+      speaker  spoken           played            late  trimmed
+      ann      0:00.10-0:01.10  0:00.10-0:01.10  0.00s    0.00s
+      bo       0:00.80-0:01.20  0:01.10-0:01.20  0.30s    0.00s
+      bo       0:00.80-0:01.10  lost
+
+      """
+  })
+}
+
 test "a track that's too quiet, or empty, gets a warning" with scenarios {
   drawing = each("...", "")
   with_tool(() => {
