@@ -24,7 +24,7 @@ LINKS = {
     "to-folder": "folder",
     "to-pipe": "pipe",
 }
-HARD_LINK_NOTICE = (  # This comes from the library's save.
+HARD_LINK_NOTICE = (  # The library's save prints this, but only in a development build.
     "A saved file had other names (hard links), which still have the old contents."
     " (said once an hour)\n"
 )
@@ -54,11 +54,12 @@ def run(*arguments):
     assert (done.stdout != "") == (done.returncode == 0), arguments
     assert {name: os.readlink(top / name) for name in LINKS} == LINKS, arguments
     changed = [name for name in before | after if before.get(name) != after.get(name)]
-    return done.returncode, done.stderr, {name: after.get(name) for name in changed}
+    messages = done.stderr.removeprefix(HARD_LINK_NOTICE)
+    return done.returncode, messages, {name: after.get(name) for name in changed}
 
 
 def saved(name):
-    return 0, HARD_LINK_NOTICE if name in ["bo", "also-bo"] else "", {name: TRACK}
+    return 0, "", {name: TRACK}
 
 
 def failed(message):
