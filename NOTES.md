@@ -1,7 +1,7 @@
 # Notes
 
 ## Open questions
-- **Is a killed run's temporary file one of my files, under rule 7?** Here it's the program's own, so the next save of that output removes it, even without `--force`. It's safe when it's named as a track, but not when it's read through a link or standard input.
+None.
 
 ## Rules that must always hold
 1. I never hear two people at once, and nobody's remark is interrupted by another.
@@ -12,6 +12,8 @@
 6. The sound that waits never takes more room than the pool, however long the conversation.
 7. Without `--force`, no file that I had when the run started is changed. A track is never changed, even with it, and a failed run leaves no half-written track.
 8. The warning about noise names every speaker who has a played remark of over a minute, and nobody else.
+9. Sound that reaches its speaker's threshold is speech, unless it's a leak of another's louder speech, which is itself played or listed as lost. The leak shown counts all such leaks.
+10. With `auto`, a speaker's thresholds depend on their own sound alone, and are never above -25.
 
 ## Other rules
 - Remarks whose speech begins in the same 10 ms chunk play in the order of the command line, and then of the channels.
@@ -21,17 +23,23 @@
 - A silence in which nobody spoke is kept before a late remark, up to the same limit. The `trimmed` column counts only pauses inside a remark.
 - Between remarks the output is pure silence, without the tracks' background noise.
 - Listed times include the lead-in and the tail, and `late` is how late the remark started. A remark that's lost entirely has only `lost` rows.
-- Silence is sound below `--threshold`, which is the same for every track. Any chunk that's loud enough is speech, even a click. A constant offset in the samples doesn't count as loudness.
+- Silence is sound below its speaker's threshold, or a leak. Any other chunk is speech, even a click. A constant offset in the samples doesn't count as loudness.
+- `auto` divides a speaker's own chunks into stretches of 1,000. A short last chunk counts as one, and the silence that extends a shorter track doesn't.
+- Of a stretch's n chunks, its noise is the next after the quietest n/10, rounded down. That level is rounded up to a whole dBFS. Pure silence, or an empty track, gives a threshold of -45.
+- A last stretch of under 1,000 chunks keeps the threshold before it, if there is one.
+- A leak can't make another chunk a leak, and nor can a speaker's own speech. A leak may be a lead-in, a tail or a pause, and never begins a remark.
+- Speech that's exactly `--leak` louder makes a leak. So that rounding doesn't decide that, it may fall short by a billionth of its power.
 - The warning about noise gives the speaker's longest played remark as it was spoken, with its lead-in and tail and whatever was trimmed or lost. That's rounded as the list's lengths are, and exactly 60.00s gets no warning.
 - Warnings about noise come before all others, in the speakers' order, whether or not sound was lost.
-- A speaker with no speech at all gets a warning on standard error.
+- The warning about noise suggests `auto` only to a speaker who isn't on it.
+- A speaker with no speech at all gets a warning on standard error. It suggests a higher `--leak` if they had leaks, and otherwise a lower `--threshold`.
 - The channels of one file are named `call.wav:1`, `call.wav:2` and so on. A file may have up to 256, at 1,000 to 768,000 Hz, so that a damaged header can't ask for all the memory.
 - Shorter tracks are taken to end in silence. The output is a whole number of chunks, and at least as long as the longest track. Options' times are rounded up to whole chunks, and can't be over 24 hours.
 - A track with fewer samples than its header says is refused, unless the size is a placeholder for an unknown one. In a file that's only 0xffffffff, and in a pipe it's any size within 64 KiB of 2 or 4 GiB.
 - A track with more samples than its header says is refused too, and never played with a warning. After the samples it may have only other whole sections, zeros, an ID3 or APE tag, or up to 7 stray bytes.
 - A track may be a pipe, which is read until it's closed. Tracks are read in step, so a program that writes several has to write them in step too.
 - The output has to be a file, with or without `--force`. One of over 4 GiB has an unknown size in its header.
-- An output that's one of the tracks is reported first, then one that exists, and then a track that can't be opened.
+- An output that's one of the tracks is reported first, then one that exists, then a track that can't be opened, and then a wrong count of thresholds.
 - An output that's a link is followed, and the link stays. One that leads to nothing needs no `--force`.
 - If standard output is redirected to a file, `-o /dev/stdout` is a link to a file that exists. With `--force` it's refused as a device.
-- A run that's killed outright or runs out of memory leaves a hidden temporary file beside the output, until the next run that starts to save that output. A track with such a name is refused, so that it isn't removed.
+- A run that's killed outright or runs out of memory leaves a hidden temporary file beside the output, until the next run that starts to save that output. That file is the program's own, so rule 7 doesn't cover it, even if it's read through a link or standard input. A track with such a name is refused, so that it isn't removed.
