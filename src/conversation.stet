@@ -6,9 +6,10 @@ import ./pace { Pace }
 import ./player { Heard, Outcome, Player }
 import ./pool { Pool }
 import ./sound { Decibels, Format }
+import ./threshold { Threshold }
 
 pub data Settings {
-  threshold: Decibels,  // A chunk is speech if it's at least this loud.
+  thresholds: List<Decibels>,  // One for each speaker.
   timing: Timing,
   catch_up: Size,
   pool_chunks: Size,
@@ -16,7 +17,7 @@ pub data Settings {
 
 pub type Conversation {
   format: Format,
-  speech_power: F64,
+  thresholds: List<Threshold>,
   detectors: List<Detector>,
   heard: List<Heard>,
   player: Player,
@@ -25,6 +26,7 @@ pub type Conversation {
   claim @player.is_ready() and @player.silent_byte == @format.encoding.silent_byte
   claim @scratch.size == @format.chunk_bytes()
   claim @detectors.size > 0
+    and @thresholds.size == @detectors.size
     and @heard.size == @detectors.size
     and @player.tracks.size == @detectors.size
 
@@ -39,7 +41,7 @@ pub type Conversation {
   // The settings never change.
   claim every method {
     @format == old @format
-      and identical(@speech_power, old @speech_power)
+      and identical(@thresholds, old @thresholds)
       and @player.capacity() == old @player.capacity()
   }
 
@@ -59,11 +61,11 @@ pub spec fn Conversation.is_listening(self) -> Bool {
 }
 
 pub fn Conversation.new(speakers: Size, format: Format, settings: Settings) -> Conversation {
-  require speakers > 0
+  require speakers > 0, settings.thresholds.size == speakers
 
   claim result.is_listening() and result.detectors.size == speakers
   claim result.player.capacity() == settings.pool_chunks and result.format == format
-  claim identical(result.speech_power, sound.power_of(settings.threshold))
+  claim every speaker, level in settings.thresholds { result.thresholds[speaker].level == level }
   claim every each in result.detectors { each.track == [] and each.timing == settings.timing }
 
   silence = List.filled(format.chunk_bytes(), format.encoding.silent_byte)
@@ -71,7 +73,7 @@ pub fn Conversation.new(speakers: Size, format: Format, settings: Settings) -> C
   pace = Pace { max_pause: settings.timing.max_pause, catch_up: settings.catch_up }
   Conversation {
     format,
-    speech_power: sound.power_of(settings.threshold),
+    thresholds: settings.thresholds.map(Threshold.new),
     detectors: List.filled_by(speakers, _ => Detector(settings.timing, silence.size)),
     heard: List.filled(speakers, Heard { label: :idle, chunk: silence }),
     player: Player(speakers, pool, pace, format.encoding.silent_byte),
@@ -87,17 +89,18 @@ pub fn Conversation.hear<E>(edit self, chunks: [List<u8>], write: fn([u8]) fails
 
   claim @is_listening()
   claim @detectors.size == chunks.size and every speaker, chunk in chunks {
-    adds((old @detectors)[speaker], @detectors[speaker], sound_of(chunk, @format, @speech_power))
+    spec latest = sound_of(chunk, @format, @thresholds[speaker].power)
+    adds((old @detectors)[speaker], @detectors[speaker], latest)
   }
 
   for speaker, chunk in chunks {
     invariant every i in 0..speaker {
-      adds((old @detectors)[i], @detectors[i], sound_of(chunks[i], @format, @speech_power))
+      adds((old @detectors)[i], @detectors[i], sound_of(chunks[i], @format, @thresholds[i].power))
         and @detectors[i].popped() == (old @detectors)[i].popped()
     }
 
     // The padding isn't measured, since the step to it from a microphone's offset would be loud.
-    is_speech = not chunk.is_empty() and @format.encoding.power(chunk) >= @speech_power
+    is_speech = not chunk.is_empty() and @format.encoding.power(chunk) >= @thresholds[speaker].power
     @scratch[..chunk.size].copy_from(chunk)
     @scratch[chunk.size..].fill(@format.encoding.silent_byte)
     @detectors[speaker].push(@scratch, is_speech)

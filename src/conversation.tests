@@ -14,6 +14,9 @@ data Track { is_speech: List<Bool>, last_samples: Int = 100 }
 // A chunk's first samples hold its speaker, its time in three quiet digits, and any speech.
 const mark_samples = 5
 
+// This threshold is above those digits, and below the speech.
+const usual: Decibels = -20
+
 // Returns a chunk's samples, of which there are none after the track's end.
 fn Track.levels(self, origin: Origin, format: Format) -> List<Int> {
   Origin { speaker, time } = origin
@@ -255,7 +258,8 @@ test "the rules hold in any conversation" (
   spare_chunks: u8,
 ) {
   timing = Timing { lead_in, tail, max_pause }
-  settings = Settings { threshold: -20, timing, catch_up, pool_chunks: Int(spare_chunks) + 1 }
+  thresholds = List.filled(speakers.size, usual)
+  settings = Settings { thresholds, timing, catch_up, pool_chunks: Int(spare_chunks) + 1 }
   tracks = speakers.map(speaker => {
     Track { is_speech: speech_of(speaker.bursts), last_samples: speaker.last_samples }
   })
@@ -271,7 +275,13 @@ test "the rules hold while the pool fills and empties many times" {
   })
 
   timing = Timing { lead_in: 1, tail: 1, max_pause: 4 }
-  settings = Settings { threshold: -20, timing, catch_up: 8, pool_chunks: each(1, 5, 12) }
+  settings = Settings {
+    thresholds: List.filled(3, usual),
+    timing,
+    catch_up: 8,
+    pool_chunks: each(1, 5, 12),
+  }
+
   long = run(tracks, Format { rate: 1000, encoding: :signed16 }, settings)
   long.check_rules()
   expect long.outcome.lost.size > 10
@@ -280,7 +290,7 @@ test "the rules hold while the pool fills and empties many times" {
 
 test "the rules hold for a long pause behind each backlog" {
   timing = Timing { lead_in: 0, tail: 0, max_pause: 10 }
-  settings = Settings { threshold: -20, timing, catch_up: 20, pool_chunks: 100 }
+  settings = Settings { thresholds: [usual, usual], timing, catch_up: 20, pool_chunks: 100 }
   var kept = List<Int>()
   for backlog in 1..=16 {
     first = Track { is_speech: List.filled(30, true) }
@@ -297,7 +307,7 @@ test "the rules hold for a long pause behind each backlog" {
 
 test "a short last chunk is padded, and an offset in it isn't taken for speech" {
   timing = Timing { lead_in: 1, tail: 1, max_pause: 1 }
-  settings = Settings { threshold: -40, timing, catch_up: 1, pool_chunks: 9 }
+  settings = Settings { thresholds: [-40, -40, -40], timing, catch_up: 1, pool_chunks: 9 }
   var conversation = Conversation(3, Format { rate: 1000, encoding: :unsigned8 }, settings)
   var bytes = List<u8>()
   conversation.hear([[200, 200, 200], [0, 255], []], chunk => bytes.extend(chunk))

@@ -13,7 +13,8 @@ import ./output
 import ./player { Outcome }
 import ./recording { Unusable }
 import ./report
-import ./sound { Decibels, Format, Span }
+import ./sound { Format, Span }
+import ./threshold { Choices, WrongCount }
 import ./tracks { Mismatch, Tracks }
 
 // The output is the only file that's ever changed, and only by `run`, which checks it first.
@@ -21,30 +22,31 @@ claim never uses files except [files.read, output.save]
 claim never uses output.save except [run]
 
 const program = "one-voice"
+const usual = Choices { values: [-45] }
 
 // Plays overlapping remarks one after another, and lists how late each was. Each TRACK is a WAV
 // file, with one speaker on each of its channels.
 data Options {
   tracks: Files,
-  out: cli.File,              // the WAV file to write
-  force: Bool,                // replace OUT if it exists
-  threshold: Decibels = -45,  // sound this loud is speech, in dBFS
-  lead_in: Span = 150ms,      // how much to keep before speech
-  tail: Span = 150ms,         // how much to keep after speech
-  max_pause: Span = 700ms,    // more silence between a tail and a lead-in ends a remark
-  catch_up: Span = 5s,        // the backlog at which pauses are trimmed to nothing
-  pool: Span = 60s,           // how much sound can wait
+  out: cli.File,               // the WAV file to write
+  force: Bool,                 // replace OUT if it exists
+  threshold: Choices = usual,  // sound this loud is speech, in dBFS, for everyone or each speaker
+  lead_in: Span = 150ms,       // how much to keep before speech
+  tail: Span = 150ms,          // how much to keep after speech
+  max_pause: Span = 700ms,     // more silence between a tail and a lead-in ends a remark
+  catch_up: Span = 5s,         // the backlog at which pauses are trimmed to nothing
+  pool: Span = 60s,            // how much sound can wait
 } where pool > 0s, "--pool must be more than 0s"
 
 type Files = List<cli.File> where it.size > 0
 
 Options is cli.Cli {
-  tracks as "TRACK", out as "-o --out OUT", threshold as "--threshold DB"
+  tracks as "TRACK", out as "-o --out OUT", threshold as "--threshold DB,..."
 }
 
-fn Options.settings(self, format: Format) -> Settings {
+fn Options.settings(self, speakers: Size, format: Format) -> Settings {
   Settings {
-    threshold: @threshold,
+    thresholds: @threshold.for_speakers(speakers),
     timing: Timing {
       lead_in: format.chunks_in(@lead_in),
       tail: format.chunks_in(@tail),
@@ -80,7 +82,8 @@ fn run(options: Options) {
 
   var speakers = open_tracks(options.tracks)
   format = speakers.format()
-  outcome = play(edit speakers, options.settings(format), options.out.path())
+  settings = options.settings(speakers.names.size, format)
+  outcome = play(edit speakers, settings, options.out.path())
   io.with_stdout(print => print(report.listing(outcome, speakers.names, format)))
   for warning in report.warnings(outcome, speakers.names, format) {
     Log.line("one-voice: {system.unquoted_line(warning)}")
@@ -123,12 +126,17 @@ fn already_exists(out: cli.File) -> LogLine {
   "{name} already exists, so choose another --out, or add --force to replace it"
 }
 
+fn wrong_count(speakers: Size) -> LogLine {
+  "--threshold needs one value, or one for each speaker ({speakers})"
+}
+
 fn run_command_line() -> u8 {
   options = cli.read<Options>(program) catch e { return cli.report(e) }
   run(options) catch failure {
     return match failure {
       OutputIsInput(_) => cli.report(cli.invalid(program, "--out is one of the tracks"))
       OutputExists(_) => cli.report(cli.invalid(program, already_exists(options.out)))
+      WrongCount(e) => cli.report(cli.invalid(program, wrong_count(e.speakers)))
       TemporaryTrack(e) => report_error("{e.name}: it's a temporary file, so rename it first")
       Unusable(e) => report_error("{e.name}: {e.problem.message}")
       Mismatch(e) => report_error("{e.name}: it's {e.found}, but the first track is {e.expected}")

@@ -254,6 +254,57 @@ test "a remark of exactly a minute gets no warning" with scenarios {
   })
 }
 
+// A track with a constant offset, made of waves that each last some hundredths of a second. "n" is
+// silence, and "mo" is at -42 dBFS, "lp" -36, "jr" -30, "is" -28, "fv" -24, "dx" -22 and "^~" -18.
+fn waves(parts: [(Str, Int)]) -> List<u8> {
+  var samples = List<u8>()
+  for (wave, hundredths) in parts {
+    for _ in 0..11 * hundredths { samples.push(wave[samples.size % wave.size]) }
+  }
+
+  concat([wav.header(Format { rate: 1100, encoding: :unsigned8 }, samples.size), samples])
+}
+
+test "a quiet speaker and one with a fan each have their own threshold" with scenarios {
+  with_tool(() => {
+    write_file("ann.wav", waves([("n", 30), ("lp", 50), ("n", 160)]))
+    write_file("bo.wav", waves([("mo", 60), ("dx", 60), ("mo", 120)]))
+    stdout = """
+      speaker  spoken           played            late  trimmed
+      ann.wav  0:00.15-0:00.95  0:00.15-0:00.95  0.00s    0.00s
+      bo.wav   0:00.45-0:01.35  0:00.95-0:01.85  0.50s    0.00s
+
+      """
+    expect run_command("ann.wav bo.wav -o out --threshold -45,-30") == CommandResult { stdout }
+  })
+}
+
+test "a wrong count of thresholds is refused, once the tracks are open" with scenarios {
+  options = "-o out --force --threshold {each("-45,-30", "-1,-2,-3,-4")}"
+  with_tool(() => {
+    write_file("out", track("Z"))
+    write_file("call", wav_file(Format { rate: 1000, encoding: :unsigned8 }, [[], []]))
+    stderr = "one-voice: --threshold needs one value, or one for each speaker (3) (see --help)\n"
+    for tracks in ["ann bo ann", "ann call"] {
+      expect run_command("{tracks} {options}") == CommandResult { exit_code: 2, stderr }
+    }
+
+    expect run_command("ann bo x {options}") == failed_with("x: no such file or folder")
+    expect read_file_bytes("out") == track("Z")
+  })
+}
+
+test "an empty or bad threshold is refused" with scenarios {
+  with_tool(() => {
+    for value in ["", ",", "-45,", ",-45", "-45,,-45", "-45,1", "-121,-45", "-45,-4.5", "loud"] {
+      refusal = run_command("ann bo -o out --threshold={value}")
+      expect refusal.exit_code == 2 and refusal.stderr.starts_with("one-voice: --threshold must be")
+    }
+
+    expect read_file_bytes("out") is none
+  })
+}
+
 test "a wrong command line is refused" with scenarios {
   with_tool(() => {
     for options in ["--pool 0s", "--pool 25h", "--tail -1s", "--threshold 1", "--threshold -121"] {
@@ -417,7 +468,7 @@ test "the command plays any files as their channels play in memory" (
     }
 
     settings = Settings {
-      threshold: -45,
+      thresholds: voices.map(_ => -45),
       timing,
       catch_up: chunks["catch-up"],
       pool_chunks: chunks["pool"],
