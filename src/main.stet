@@ -112,7 +112,10 @@ fn play(edit speakers: Tracks, settings: Settings, out: Path) -> Outcome {
   format = speakers.format()
   output.save(out, format, write => {
     var talk = Conversation(speakers.names.size, format, settings)
-    while speakers.read() { talk.hear(speakers.chunks, write) }
+    while speakers.read(1) {
+      for chunks in speakers.stretch { talk.hear(chunks, write) }
+    }
+
     outcome = talk.finish(write)
   })
 

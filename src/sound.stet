@@ -20,6 +20,9 @@ pub type Rate = Int where min_rate <= it <= max_rate
 const chunks_per_second = 100
 const max_chunk_samples = max_rate / chunks_per_second
 
+// One chunk of each speaker's, all from the same time. It's short or empty at a track's end.
+pub type Chunks = List<List<u8>>
+
 // A length of time that an option gives.
 pub type Span = Duration where 0s <= it <= 24h, "must be from 0s to 24h"
 

@@ -2,15 +2,16 @@
 
 import io
 import ./recording { Recording }
-import ./sound { Format }
+import ./sound { Chunks, Format }
 
 // Converting a track would change its samples, so they all have to be in one format.
 pub data Mismatch { name: Text, found: Format, expected: Format }
 
 pub type Tracks {
   pub readonly names: List<Text> = [],
-  pub readonly chunks: List<List<u8>> = [],  // What was last read for each speaker.
+  pub readonly stretch: List<Chunks> = [],  // What was last read, oldest first.
   recordings: List<Recording> = [],
+  has_ended: Bool = false,
 }
 
 pub fn Tracks.new() -> Tracks { Tracks {} }
@@ -27,20 +28,34 @@ pub fn Tracks.add(edit self, take reader: io.Reader, name: Str) {
   @recordings.push(added)
   for channel in 1..=layout.channels {
     @names.push(if layout.channels == 1 { "{name}" } else { "{name}:{channel}" })
-    @chunks.push([])
   }
 }
 
-// Reads the next chunk of every track. Returns false once they've all ended.
-pub fn Tracks.read(edit self) -> Bool {
+// Reads the next `most` chunks of every track, or fewer if they all end first. Returns false if
+// there were none.
+pub fn Tracks.read(edit self, most: Size) -> Bool {
+  var size = 0
+  while size < most and not @has_ended {
+    if size == @stretch.size { @stretch.push(List.filled(@names.size, List<u8>())) }
+    if @read_chunks(size) { size += 1 } else { @has_ended = true }
+  }
+
+  @stretch.truncate(size)
+  size > 0
+}
+
+// Reads just one chunk of each track, since a program that writes several pipes would be stuck if
+// one were read far ahead. Returns false once they've all ended.
+fn Tracks.read_chunks(edit self, at: Size) -> Bool {
+  edit chunks = @stretch[at]
   var first = 0
   for edit input in @recordings {
     end = first + input.layout.channels
-    input.read(edit @chunks[first..end])
+    input.read(edit chunks[first..end])
     first = end
   }
 
-  if @chunks.any(chunk => not chunk.is_empty()) { return true }
+  if chunks.any(chunk => not chunk.is_empty()) { return true }
 
   // This waits for a pipe to be closed, which its writer may not do until it has written them all.
   for edit input in @recordings { input.check_end() }

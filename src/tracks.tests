@@ -9,13 +9,15 @@ import ./wav
 with Fs, Disk, FileInfo, FileControl = FakeDisk.new(), Stdin = FakeStdin.new("")
 
 // Returns all the samples of each channel.
-fn read_channels(file: [u8]) -> List<List<u8>> {
+fn read_channels(file: [u8], most: Size = 1) -> List<List<u8>> {
   io.save("in.wav", file)
   var tracks = Tracks()
   tracks.add(io.reader("in.wav"), "in.wav")
   var found = List.filled(tracks.names.size, List<u8>())
-  while tracks.read() {
-    for channel, chunk in tracks.chunks { found[channel].extend(chunk) }
+  while tracks.read(most) {
+    for chunks in tracks.stretch {
+      for channel, chunk in chunks { found[channel].extend(chunk) }
+    }
   }
 
   found
@@ -67,6 +69,7 @@ test "a track is read whole or refused, whatever size its header gives" (
   file.store_le16(22, u16(channels))
   file.store_le16(32, u16(channels * encoding.sample_bytes))
   expect read_channels(file) == voices
+  expect read_channels(file, most: 7) == voices
 
   // A few stray bytes at the end, such as a line break from an upload, aren't taken for samples.
   var wrong_sizes: List<Int> = [file.size + rng.below(1 << 31)]
@@ -78,6 +81,21 @@ test "a track is read whole or refused, whatever size its header gives" (
     file.store_le32(wav.header_size - 4, u32(size))
     expect read_channels(file) fails Unusable { .. }
   }
+}
+
+test "only the last stretch is short, and a track that has ended has empty chunks in it" {
+  var tracks = Tracks(), sizes = List<List<List<Int>>>()
+  for (name, size) in [("ann", 15), ("bo", 43)] {
+    header = wav.header(Format { rate: 1000, encoding: :unsigned8 }, size)
+    io.save("./{name}", concat([header, "a".repeat(size)]))
+    tracks.add(io.reader("./{name}"), name)
+  }
+
+  while tracks.read(2) {
+    sizes.push(tracks.stretch.map(chunks => chunks.map(chunk => chunk.size)))
+  }
+
+  expect sizes == [[[10, 10], [5, 10]], [[0, 10], [0, 10]], [[0, 3]]]
 }
 
 const one_word = concat([wav.header(Format { rate: 1000, encoding: :signed16 }, 4), "word"])
