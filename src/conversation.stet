@@ -5,11 +5,11 @@ import ./history { Piece }
 import ./pace { Pace }
 import ./player { Heard, Outcome, Player }
 import ./pool { Pool }
-import ./sound { Decibels, Format }
-import ./threshold { Threshold }
+import ./sound { Chunks, Encoding, Format }
+import ./threshold { Choice, Threshold }
 
 pub data Settings {
-  thresholds: List<Decibels>,  // One for each speaker.
+  thresholds: List<Choice>,  // One for each speaker.
   timing: Timing,
   catch_up: Size,
   pool_chunks: Size,
@@ -41,8 +41,9 @@ pub type Conversation {
   // The settings never change.
   claim every method {
     @format == old @format
-      and identical(@thresholds, old @thresholds)
       and @player.capacity() == old @player.capacity()
+      and @thresholds.size == old @thresholds.size
+      and every speaker, each in @thresholds { each.choice == (old @thresholds)[speaker].choice }
   }
 
 // This is the detector's own chunk for that time, with its right label, or is idle after its end.
@@ -65,7 +66,10 @@ pub fn Conversation.new(speakers: Size, format: Format, settings: Settings) -> C
 
   claim result.is_listening() and result.detectors.size == speakers
   claim result.player.capacity() == settings.pool_chunks and result.format == format
-  claim every speaker, level in settings.thresholds { result.thresholds[speaker].level == level }
+  claim every speaker, choice in settings.thresholds {
+    identical(result.thresholds[speaker], Threshold(choice))
+  }
+
   claim every each in result.detectors { each.track == [] and each.timing == settings.timing }
 
   silence = List.filled(format.chunk_bytes(), format.encoding.silent_byte)
@@ -81,13 +85,28 @@ pub fn Conversation.new(speakers: Size, format: Format, settings: Settings) -> C
   }
 }
 
+// Sets the threshold of each speaker on `auto`, for the stretch that's about to be heard.
+pub fn Conversation.follow_noise(edit self, stretch: [Chunks]) {
+  for speaker, edit each in @thresholds {
+    if each.choice is :auto {
+      each = each.next(own_powers(stretch, speaker, @format.encoding))
+    }
+  }
+}
+
+fn own_powers(stretch: [Chunks], speaker: Size, encoding: Encoding) -> List<F64> {
+  stretch.filter_map(chunks => {
+    if chunks[speaker].is_empty() { none } else { some(encoding.power(chunks[speaker])) }
+  })
+}
+
 // Takes the next chunk of each speaker's track, which is short or empty at the track's end. Once
 // the detectors can see far enough ahead, each call passes one chunk of the output to `write`.
 pub fn Conversation.hear<E>(edit self, chunks: [List<u8>], write: fn([u8]) fails E) fails E {
   require chunks.size == @detectors.size
   proved require @is_listening()
 
-  claim @is_listening()
+  claim @is_listening() and identical(@thresholds, old @thresholds)
   claim @detectors.size == chunks.size and every speaker, chunk in chunks {
     spec latest = sound_of(chunk, @format, @thresholds[speaker].power)
     adds((old @detectors)[speaker], @detectors[speaker], latest)

@@ -4,7 +4,6 @@
 import random
 import ./player { Played, Stretch }
 import ./samples { encode }
-import ./sound { Encoding }
 
 data Origin { speaker: Int, time: Int }
 
@@ -15,7 +14,7 @@ data Track { is_speech: List<Bool>, last_samples: Int = 100 }
 const mark_samples = 5
 
 // This threshold is above those digits, and below the speech.
-const usual: Decibels = -20
+const usual = Choice.fixed(-20)
 
 // Returns a chunk's samples, of which there are none after the track's end.
 fn Track.levels(self, origin: Origin, format: Format) -> List<Int> {
@@ -307,7 +306,13 @@ test "the rules hold for a long pause behind each backlog" {
 
 test "a short last chunk is padded, and an offset in it isn't taken for speech" {
   timing = Timing { lead_in: 1, tail: 1, max_pause: 1 }
-  settings = Settings { thresholds: [-40, -40, -40], timing, catch_up: 1, pool_chunks: 9 }
+  settings = Settings {
+    thresholds: List.filled(3, Choice.fixed(-40)),
+    timing,
+    catch_up: 1,
+    pool_chunks: 9,
+  }
+
   var conversation = Conversation(3, Format { rate: 1000, encoding: :unsigned8 }, settings)
   var bytes = List<u8>()
   conversation.hear([[200, 200, 200], [0, 255], []], chunk => bytes.extend(chunk))

@@ -22,7 +22,7 @@ claim never uses files except [files.read, output.save]
 claim never uses output.save except [run]
 
 const program = "one-voice"
-const usual = Choices { values: [-45] }
+const usual = Choices { values: [:fixed(-45)] }
 
 // Plays overlapping remarks one after another, and lists how late each was. Each TRACK is a WAV
 // file, with one speaker on each of its channels.
@@ -30,7 +30,7 @@ data Options {
   tracks: Files,
   out: cli.File,               // the WAV file to write
   force: Bool,                 // replace OUT if it exists
-  threshold: Choices = usual,  // sound this loud is speech, in dBFS, for everyone or each speaker
+  threshold: Choices = usual,  // the dBFS where speech starts, or auto, for all or each speaker
   lead_in: Span = 150ms,       // how much to keep before speech
   tail: Span = 150ms,          // how much to keep after speech
   max_pause: Span = 700ms,     // more silence between a tail and a lead-in ends a remark
@@ -110,9 +110,13 @@ fn open_track(file: cli.File) -> io.Reader {
 fn play(edit speakers: Tracks, settings: Settings, out: Path) -> Outcome {
   var outcome = Outcome { played: [], lost: [] }
   format = speakers.format()
+
+  // With `auto`, no chunk's threshold is known until all of its stretch has been read.
+  chunks_ahead = if settings.thresholds.has(:auto) { threshold.stretch_chunks } else { 1 }
   output.save(out, format, write => {
     var talk = Conversation(speakers.names.size, format, settings)
-    while speakers.read(1) {
+    while speakers.read(chunks_ahead) {
+      talk.follow_noise(speakers.stretch)
       for chunks in speakers.stretch { talk.hear(chunks, write) }
     }
 

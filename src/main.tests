@@ -7,6 +7,7 @@ import server/scenarios {
 import ./player { Stretch }
 import ./samples { from_hex }
 import ./sound { Encoding }
+import ./threshold { Choice }
 import ./wav
 
 // Each character is a tenth of a second. A letter is loud, and has its own samples. A dot is a
@@ -266,21 +267,23 @@ fn waves(parts: [(Str, Int)]) -> List<u8> {
 }
 
 test "a quiet speaker and one with a fan each have their own threshold" with scenarios {
+  // The silence that extends a short track isn't taken for its noise.
+  (thresholds, last_noise) = each(("-45,-30", 120), ("auto", 20))
   with_tool(() => {
     write_file("ann.wav", waves([("n", 30), ("lp", 50), ("n", 160)]))
-    write_file("bo.wav", waves([("mo", 60), ("dx", 60), ("mo", 120)]))
+    write_file("bo.wav", waves([("mo", 60), ("dx", 60), ("mo", last_noise)]))
     stdout = """
       speaker  spoken           played            late  trimmed
       ann.wav  0:00.15-0:00.95  0:00.15-0:00.95  0.00s    0.00s
       bo.wav   0:00.45-0:01.35  0:00.95-0:01.85  0.50s    0.00s
 
       """
-    expect run_command("ann.wav bo.wav -o out --threshold -45,-30") == CommandResult { stdout }
+    expect run_command("ann.wav bo.wav -o out --threshold {thresholds}") == CommandResult { stdout }
   })
 }
 
 test "a wrong count of thresholds is refused, once the tracks are open" with scenarios {
-  options = "-o out --force --threshold {each("-45,-30", "-1,-2,-3,-4")}"
+  options = "-o out --force --threshold {each("-45,auto", "-1,-2,-3,-4")}"
   with_tool(() => {
     write_file("out", track("Z"))
     write_file("call", wav_file(Format { rate: 1000, encoding: :unsigned8 }, [[], []]))
@@ -296,7 +299,7 @@ test "a wrong count of thresholds is refused, once the tracks are open" with sce
 
 test "an empty or bad threshold is refused" with scenarios {
   with_tool(() => {
-    for value in ["", ",", "-45,", ",-45", "-45,,-45", "-45,1", "-121,-45", "-45,-4.5", "loud"] {
+    for value in ["", ",", "-45,", ",-45", "-45,,-45", "-45,1", "-121,-45", "-45,-4.5", "Auto"] {
       refusal = run_command("ann bo -o out --threshold={value}")
       expect refusal.exit_code == 2 and refusal.stderr.starts_with("one-voice: --threshold must be")
     }
@@ -468,7 +471,7 @@ test "the command plays any files as their channels play in memory" (
     }
 
     settings = Settings {
-      thresholds: voices.map(_ => -45),
+      thresholds: voices.map(_ => Choice.fixed(-45)),
       timing,
       catch_up: chunks["catch-up"],
       pool_chunks: chunks["pool"],
