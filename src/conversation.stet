@@ -15,6 +15,8 @@ pub data Settings {
   pool_chunks: Size,
 }
 
+pub fn Settings.has_auto(self) -> Bool { @thresholds.has(:auto) }
+
 pub type Conversation {
   format: Format,
   thresholds: List<Threshold>,
@@ -142,6 +144,13 @@ spec fn sound_of(chunk: [u8], format: Format, speech_power: F64) -> Sound {
 
 spec fn adds(before: Detector, after: Detector, latest: Sound) -> Bool {
   after.track == before.track + [latest] and after.timing == before.timing
+}
+
+// How one speaker's sound has been judged so far.
+pub data Summary { threshold: Threshold }
+
+pub fn Conversation.summaries(self) -> List<Summary> {
+  @thresholds.map(each => Summary { threshold: each })
 }
 
 // Plays all that's left, once every track has ended.

@@ -7,7 +7,7 @@ import file_trees
 import io
 import sockets
 import system
-import ./conversation { Conversation, Settings }
+import ./conversation { Conversation, Settings, Summary }
 import ./detector { Timing }
 import ./output
 import ./player { Outcome }
@@ -83,9 +83,13 @@ fn run(options: Options) {
   var speakers = open_tracks(options.tracks)
   format = speakers.format()
   settings = options.settings(speakers.names.size, format)
-  outcome = play(edit speakers, settings, options.out.path())
-  io.with_stdout(print => print(report.listing(outcome, speakers.names, format)))
-  for warning in report.warnings(outcome, speakers.names, format) {
+  (outcome, summaries) = play(edit speakers, settings, options.out.path())
+  io.with_stdout(print => {
+    print(report.listing(outcome, speakers.names, format))
+    if settings.has_auto() { print("\n{report.speaker_lines(summaries, speakers.names)}") }
+  })
+
+  for warning in report.warnings(outcome, summaries, speakers.names, format) {
     Log.line("one-voice: {system.unquoted_line(warning)}")
   }
 }
@@ -107,12 +111,12 @@ fn open_track(file: cli.File) -> io.Reader {
   io.reader(file.path())
 }
 
-fn play(edit speakers: Tracks, settings: Settings, out: Path) -> Outcome {
-  var outcome = Outcome { played: [], lost: [] }
+fn play(edit speakers: Tracks, settings: Settings, out: Path) -> (Outcome, List<Summary>) {
+  var outcome = Outcome { played: [], lost: [] }, summaries = List<Summary>()
   format = speakers.format()
 
   // With `auto`, no chunk's threshold is known until all of its stretch has been read.
-  chunks_ahead = if settings.thresholds.has(:auto) { threshold.stretch_chunks } else { 1 }
+  chunks_ahead = if settings.has_auto() { threshold.stretch_chunks } else { 1 }
   output.save(out, format, write => {
     var talk = Conversation(speakers.names.size, format, settings)
     while speakers.read(chunks_ahead) {
@@ -120,10 +124,11 @@ fn play(edit speakers: Tracks, settings: Settings, out: Path) -> Outcome {
       for chunks in speakers.stretch { talk.hear(chunks, write) }
     }
 
+    summaries = talk.summaries()
     outcome = talk.finish(write)
   })
 
-  outcome
+  (outcome, summaries)
 }
 
 fn report_error(message: Str) -> u8 { io.report(1, "one-voice: {system.unquoted_line(message)}") }

@@ -1,6 +1,8 @@
 // The list of what was played, how late, and what was lost.
 
+import printf
 import unicode
+import ./conversation { Summary }
 import ./player { Outcome, Played, Stretch }
 import ./sound { Format }
 
@@ -35,15 +37,35 @@ pub fn listing(outcome: Outcome, names: [Text], format: Format) -> Text {
   unicode.format_table(cells, [:left, :left, :left, :right, :right])
 }
 
+// Returns a line for each speaker, with the thresholds that were used.
+pub fn speaker_lines(summaries: [Summary], names: [Text]) -> Text {
+  var lines = ""
+  for speaker, summary in summaries {
+    threshold = summary.threshold
+    lines.add("{printf.replace_control_chars(names[speaker])}: threshold {threshold.lowest}")
+    if threshold.highest != threshold.lowest { lines.add(" to {threshold.highest}") }
+    lines.add("\n")
+  }
+
+  lines
+}
+
 // Returns advice for when a speaker may not have been heard, which is easy to miss in a long list.
-pub fn warnings(outcome: Outcome, names: [Text], format: Format) -> List<Text> {
+pub fn warnings(
+  outcome: Outcome,
+  summaries: [Summary],
+  names: [Text],
+  format: Format,
+) -> List<Text> {
   var found = List<Text>()
 
   // Noise comes first, since it may be why another speaker lost sound.
   for speaker, name in names {
     if suspected_noise(outcome.played, speaker, format) is some(chunks) {
       lasts = length(chunks, format)
-      found.push("{name}: one remark lasts {lasts}, so if that is noise, try a higher --threshold")
+      var advice = "try a higher --threshold"
+      if summaries[speaker].threshold.choice is not :auto { advice.add(", or auto") }
+      found.push("{name}: one remark lasts {lasts}, so if that is noise, {advice}")
     }
   }
 

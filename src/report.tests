@@ -1,8 +1,11 @@
 import random
 import ./player { Lost }
 import ./sound { Rate }
+import ./threshold { Choice, Threshold }
 
 fn stretch(from: Size, to: Size) -> Stretch { Stretch { from, to } }
+
+fn summary_of(choice: Choice) -> Summary { Summary { threshold: Threshold(choice) } }
 
 test "remarks and lost stretches are listed in the order they began" {
   outcome = Outcome {
@@ -55,6 +58,7 @@ test "the first warnings name just the speakers with a played remark of over a m
   seed: u32,
 ) {
   names: List<Text> = ["cy", "ann", "bo"]
+  summaries = [Choice.fixed(-45), :auto, :fixed(-30)].map(summary_of)
   format = Format { rate, encoding: :signed16 }
   var rng = random.new(seed), expected = List<Text>()
   outcome = draw_outcome(edit rng, names.size, format)
@@ -67,11 +71,12 @@ test "the first warnings name just the speakers with a played remark of over a m
 
     if hundredths > 6000.0 {
       lasts = "{name}: one remark lasts {(hundredths / 100.0).to_fixed(2)}s"
-      expected.push("{lasts}, so if that is noise, try a higher --threshold")
+      ending = if name == "ann" { "" } else { ", or auto" }
+      expected.push("{lasts}, so if that is noise, try a higher --threshold{ending}")
     }
   }
 
-  found = warnings(outcome, names, format)
+  found = warnings(outcome, summaries, names, format)
   expect found == expected + found.filter(line => not line.contains("one remark"))
 }
 
@@ -84,5 +89,6 @@ test "a remark's length is rounded before it's compared with a minute" {
     lost: [],
   }
 
-  expect warnings(outcome, ["ann"], Format { rate: 1011, encoding: :signed16 }).size == count
+  format = Format { rate: 1011, encoding: :signed16 }
+  expect warnings(outcome, [summary_of(:auto)], ["ann"], format).size == count
 }
