@@ -2,6 +2,7 @@
 
 import ./detector { Detector, Label, Sound, Timing }
 import ./history { Piece }
+import ./leaks { LeakFinder, Margin, Verdict }
 import ./pace { Pace }
 import ./player { Heard, Outcome, Player }
 import ./pool { Pool }
@@ -10,6 +11,7 @@ import ./threshold { Choice, Threshold }
 
 pub data Settings {
   thresholds: List<Choice>,  // One for each speaker.
+  leak: Margin? = none,
   timing: Timing,
   catch_up: Size,
   pool_chunks: Size,
@@ -20,6 +22,8 @@ pub fn Settings.has_auto(self) -> Bool { @thresholds.has(:auto) }
 pub type Conversation {
   format: Format,
   thresholds: List<Threshold>,
+  leaks: LeakFinder,
+  verdicts: List<Verdict>,  // On each speaker's latest chunk.
   detectors: List<Detector>,
   heard: List<Heard>,
   player: Player,
@@ -80,6 +84,8 @@ pub fn Conversation.new(speakers: Size, format: Format, settings: Settings) -> C
   Conversation {
     format,
     thresholds: settings.thresholds.map(Threshold.new),
+    leaks: LeakFinder(speakers, settings.leak),
+    verdicts: List.filled(speakers, Verdict.quiet),
     detectors: List.filled_by(speakers, _ => Detector(settings.timing, silence.size)),
     heard: List.filled(speakers, Heard { label: :idle, chunk: silence }),
     player: Player(speakers, pool, pace, format.encoding.silent_byte),
@@ -114,23 +120,33 @@ pub fn Conversation.hear<E>(edit self, chunks: [List<u8>], write: fn([u8]) fails
     adds((old @detectors)[speaker], @detectors[speaker], latest)
   }
 
+  // The padding isn't measured, since the step to it from a microphone's offset would be loud.
+  for speaker, chunk in chunks {
+    @verdicts[speaker] = judge_alone(chunk, @format.encoding, @thresholds[speaker])
+  }
+
+  @leaks.mark(edit @verdicts)
   for speaker, chunk in chunks {
     invariant every i in 0..speaker {
       adds((old @detectors)[i], @detectors[i], sound_of(chunks[i], @format, @thresholds[i].power))
         and @detectors[i].popped() == (old @detectors)[i].popped()
     }
 
-    // The padding isn't measured, since the step to it from a microphone's offset would be loud.
-    is_speech = not chunk.is_empty() and @format.encoding.power(chunk) >= @thresholds[speaker].power
     @scratch[..chunk.size].copy_from(chunk)
     @scratch[chunk.size..].fill(@format.encoding.silent_byte)
-    @detectors[speaker].push(@scratch, is_speech)
+    @detectors[speaker].push(@scratch, @verdicts[speaker] is :speech(_))
   }
 
   if @detectors[0].is_full() {
     @tick()
     write(@scratch)
   }
+}
+
+fn judge_alone(chunk: [u8], encoding: Encoding, threshold: Threshold) -> Verdict {
+  if chunk.is_empty() { return :quiet }
+  power = encoding.power(chunk)
+  if power >= threshold.power { :speech(power) } else { :quiet }
 }
 
 // A chunk padded with silence, and whether it's loud enough to be speech.
@@ -146,11 +162,14 @@ spec fn adds(before: Detector, after: Detector, latest: Sound) -> Bool {
   after.track == before.track + [latest] and after.timing == before.timing
 }
 
-// How one speaker's sound has been judged so far.
-pub data Summary { threshold: Threshold }
+// How one speaker's sound has been judged so far. `leaks` counts chunks, if they were looked for.
+pub data Summary { threshold: Threshold, leaks: Size? }
 
 pub fn Conversation.summaries(self) -> List<Summary> {
-  @thresholds.map(each => Summary { threshold: each })
+  List.filled_by(@thresholds.size, speaker => Summary {
+    threshold: @thresholds[speaker],
+    leaks: if @leaks.ratio is none { none } else { @leaks.counts[speaker] },
+  })
 }
 
 // Plays all that's left, once every track has ended.

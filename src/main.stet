@@ -9,6 +9,7 @@ import sockets
 import system
 import ./conversation { Conversation, Settings, Summary }
 import ./detector { Timing }
+import ./leaks { Margin }
 import ./output
 import ./player { Outcome }
 import ./recording { Unusable }
@@ -31,6 +32,7 @@ data Options {
   out: cli.File,               // the WAV file to write
   force: Bool,                 // replace OUT if it exists
   threshold: Choices = usual,  // the dBFS where speech starts, or auto, for all or each speaker
+  leak: Margin?,               // sound this far below another's speech is a leak, in dB
   lead_in: Span = 150ms,       // how much to keep before speech
   tail: Span = 150ms,          // how much to keep after speech
   max_pause: Span = 700ms,     // more silence between a tail and a lead-in ends a remark
@@ -41,12 +43,13 @@ data Options {
 type Files = List<cli.File> where it.size > 0
 
 Options is cli.Cli {
-  tracks as "TRACK", out as "-o --out OUT", threshold as "--threshold DB,..."
+  tracks as "TRACK", out as "-o --out OUT", threshold as "--threshold DB,...", leak as "--leak DB"
 }
 
 fn Options.settings(self, speakers: Size, format: Format) -> Settings {
   Settings {
     thresholds: @threshold.for_speakers(speakers),
+    leak: @leak,
     timing: Timing {
       lead_in: format.chunks_in(@lead_in),
       tail: format.chunks_in(@tail),
@@ -86,7 +89,9 @@ fn run(options: Options) {
   (outcome, summaries) = play(edit speakers, settings, options.out.path())
   io.with_stdout(print => {
     print(report.listing(outcome, speakers.names, format))
-    if settings.has_auto() { print("\n{report.speaker_lines(summaries, speakers.names)}") }
+    if settings.has_auto() or settings.leak is not none {
+      print("\n{report.speaker_lines(summaries, speakers.names, format)}")
+    }
   })
 
   for warning in report.warnings(outcome, summaries, speakers.names, format) {

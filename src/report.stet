@@ -37,13 +37,14 @@ pub fn listing(outcome: Outcome, names: [Text], format: Format) -> Text {
   unicode.format_table(cells, [:left, :left, :left, :right, :right])
 }
 
-// Returns a line for each speaker, with the thresholds that were used.
-pub fn speaker_lines(summaries: [Summary], names: [Text]) -> Text {
+// Returns a line for each speaker, with the thresholds that were used and how much was a leak.
+pub fn speaker_lines(summaries: [Summary], names: [Text], format: Format) -> Text {
   var lines = ""
   for speaker, summary in summaries {
     threshold = summary.threshold
     lines.add("{printf.replace_control_chars(names[speaker])}: threshold {threshold.lowest}")
     if threshold.highest != threshold.lowest { lines.add(" to {threshold.highest}") }
+    if summary.leaks is some(chunks) { lines.add(", leak {length(chunks, format)}") }
     lines.add("\n")
   }
 
@@ -75,7 +76,11 @@ pub fn warnings(
       total = length(losses.sum(lost => lost.spoken.to - lost.spoken.from), format)
       found.push("{name}: {total} was lost, so try a larger --pool")
     } else if not outcome.played.any(remark => remark.speaker == speaker) {
-      found.push("{name}: no speech was found, so try a lower --threshold")
+      if summaries[speaker].leaks is some(chunks) and chunks > 0 {
+        found.push("{name}: only a leak was found, so try a higher --leak")
+      } else {
+        found.push("{name}: no speech was found, so try a lower --threshold")
+      }
     }
   }
 

@@ -5,7 +5,7 @@ import ./threshold { Choice, Threshold }
 
 fn stretch(from: Size, to: Size) -> Stretch { Stretch { from, to } }
 
-fn summary_of(choice: Choice) -> Summary { Summary { threshold: Threshold(choice) } }
+fn summary_of(choice: Choice) -> Summary { Summary { threshold: Threshold(choice), leaks: none } }
 
 test "remarks and lost stretches are listed in the order they began" {
   outcome = Outcome {
