@@ -18,11 +18,11 @@ def wav(samples, size):
     return b"RIFF\0\0\0\0WAVEfmt " + layout + b"data" + struct.pack("<I", size) + samples
 
 
-def run(tracks, **stdin):
+def run(arguments, **stdin):
     """Returns the exit code, the list, the messages and the output, if there is one."""
     out = Path("out.wav")
     out.unlink(missing_ok=True)
-    command = [os.environ["PROGRAM"], *tracks, "-o", out]
+    command = [os.environ["PROGRAM"], *arguments, "-o", out]
     done = subprocess.run(command, capture_output=True, timeout=30, **stdin)
     return done.returncode, done.stdout, done.stderr, out.exists() and out.read_bytes()
 
@@ -62,7 +62,7 @@ def write_in_step(tracks):
         pipe.close()
 
 
-def check_one_writer():
+def check_one_writer(options):
     names = ["ann", "bo", "cy"]
     for order in itertools.permutations(names):
         tracks = {}
@@ -70,17 +70,30 @@ def check_one_writer():
             samples = rng.randbytes(rng.randrange(300_000))  # Most are more than a pipe holds.
             tracks[name] = wav(samples, len(samples))
             Path(name).write_bytes(tracks[name])
-        expected = run(names)
+        expected = run(names + options)
         assert expected[0] == 0
 
         for name in names:
             os.remove(name)
             os.mkfifo(name)
         threading.Thread(target=write_in_step, args=[tracks], daemon=True).start()
-        assert run(names) == expected, f"pipes opened as {order}"
+        assert run(names + options) == expected, f"pipes opened as {order}"
         for name in names:
             os.remove(name)
 
 
+def check_auto_streams():
+    """With `auto`, most of a ten-minute track has been written out before its pipe is closed."""
+    os.mkdir("streamed")
+    command = [os.environ["PROGRAM"], "/dev/stdin", "-o", "streamed/out.wav", "--threshold", "auto"]
+    with subprocess.Popen(command, stdin=subprocess.PIPE, stdout=subprocess.DEVNULL) as running:
+        running.stdin.write(wav(b"Az" * 500 + bytes(4_800_000), UNKNOWN_SIZE))
+        running.stdin.flush()
+        assert sum(file.stat().st_size for file in Path("streamed").iterdir()) > 2_400_000
+    assert running.returncode == 0
+
+
 check_sizes()
-check_one_writer()
+check_one_writer([])
+check_one_writer(["--threshold", "auto,-45,auto", "--leak", "3"])
+check_auto_streams()
