@@ -33,6 +33,8 @@ pub type Conversation {
   claim @scratch.size == @format.chunk_bytes()
   claim @detectors.size > 0
     and @thresholds.size == @detectors.size
+    and @leaks.counts.size == @detectors.size
+    and @verdicts.size == @detectors.size
     and @heard.size == @detectors.size
     and @player.tracks.size == @detectors.size
 
@@ -44,9 +46,18 @@ pub type Conversation {
       and is_labeled_by(each, @player.tracks[speaker])
   }
 
+  // They take for speech just what's left once the leaks have been found.
+  claim @leaks.history.size == @detectors[0].track.size
+  claim every speaker, each in @detectors {
+    every time, said in each.track {
+      said.is_speech == (@leaks.history[time][speaker] is :speech(_))
+    }
+  }
+
   // The settings never change.
   claim every method {
     @format == old @format
+      and identical(@leaks.ratio, old @leaks.ratio)
       and @player.capacity() == old @player.capacity()
       and @thresholds.size == old @thresholds.size
       and every speaker, each in @thresholds { each.choice == (old @thresholds)[speaker].choice }
@@ -76,6 +87,7 @@ pub fn Conversation.new(speakers: Size, format: Format, settings: Settings) -> C
     identical(result.thresholds[speaker], Threshold(choice))
   }
 
+  claim identical(result.leaks.ratio, LeakFinder(speakers, settings.leak).ratio)
   claim every each in result.detectors { each.track == [] and each.timing == settings.timing }
 
   silence = List.filled(format.chunk_bytes(), format.encoding.silent_byte)
@@ -116,19 +128,30 @@ pub fn Conversation.hear<E>(edit self, chunks: [List<u8>], write: fn([u8]) fails
 
   claim @is_listening() and identical(@thresholds, old @thresholds)
   claim @detectors.size == chunks.size and every speaker, chunk in chunks {
-    spec latest = sound_of(chunk, @format, @thresholds[speaker].power)
+    spec latest = sound_of(chunk, @format, @verdicts[speaker])
     adds((old @detectors)[speaker], @detectors[speaker], latest)
+  }
+
+  // A chunk is speech or a leak exactly when it reaches its own speaker's threshold.
+  claim identical(@leaks.history, old @leaks.history + [@verdicts])
+  claim every speaker, chunk in chunks {
+    identical(@verdicts[speaker].power(), loud_power(chunk, @format, @thresholds[speaker]))
   }
 
   // The padding isn't measured, since the step to it from a microphone's offset would be loud.
   for speaker, chunk in chunks {
+    invariant @verdicts.size == chunks.size and every i in 0..speaker {
+      @verdicts[i] is not :leak(_)
+        and identical(@verdicts[i].power(), loud_power(chunks[i], @format, @thresholds[i]))
+    }
+
     @verdicts[speaker] = judge_alone(chunk, @format.encoding, @thresholds[speaker])
   }
 
   @leaks.mark(edit @verdicts)
   for speaker, chunk in chunks {
     invariant every i in 0..speaker {
-      adds((old @detectors)[i], @detectors[i], sound_of(chunks[i], @format, @thresholds[i].power))
+      adds((old @detectors)[i], @detectors[i], sound_of(chunks[i], @format, @verdicts[i]))
         and @detectors[i].popped() == (old @detectors)[i].popped()
     }
 
@@ -149,12 +172,19 @@ fn judge_alone(chunk: [u8], encoding: Encoding, threshold: Threshold) -> Verdict
   if power >= threshold.power { :speech(power) } else { :quiet }
 }
 
-// A chunk padded with silence, and whether it's loud enough to be speech.
-spec fn sound_of(chunk: [u8], format: Format, speech_power: F64) -> Sound {
+// A chunk's power, if that reaches the threshold.
+spec fn loud_power(chunk: [u8], format: Format, threshold: Threshold) -> F64? {
+  if chunk.size == 0 { return none }
+  power = format.encoding.power(chunk)
+  if power >= threshold.power { power } else { none }
+}
+
+// A chunk padded with silence, and whether it's speech.
+spec fn sound_of(chunk: [u8], format: Format, verdict: Verdict) -> Sound {
   Sound {
     chunk: chunk
       + repeated_byte(format.encoding.silent_byte, max(format.chunk_bytes() - chunk.size, 0)),
-    is_speech: chunk.size > 0 and format.encoding.power(chunk) >= speech_power,
+    is_speech: verdict is :speech(_),
   }
 }
 
@@ -166,6 +196,12 @@ spec fn adds(before: Detector, after: Detector, latest: Sound) -> Bool {
 pub data Summary { threshold: Threshold, leaks: Size? }
 
 pub fn Conversation.summaries(self) -> List<Summary> {
+  claim result.size == @thresholds.size and every speaker, each in result {
+    identical(each.threshold, @thresholds[speaker])
+      and (each.leaks is none) == (@leaks.ratio is none)
+      and (each.leaks else 0) == leaks.count_leaks(@leaks.history, speaker)
+  }
+
   List.filled_by(@thresholds.size, speaker => Summary {
     threshold: @thresholds[speaker],
     leaks: if @leaks.ratio is none { none } else { @leaks.counts[speaker] },
@@ -199,6 +235,27 @@ pub fn Conversation.finish<E>(take self, write: fn([u8]) fails E) -> Outcome fai
     }
   }
 
+  // No voice vanishes as a leak: whatever reached its threshold is heard or listed as lost, or else
+  // another's louder speech from just before it is.
+  claim if succeeds {
+    every time, verdicts in @leaks.history {
+      every speaker, verdict in verdicts {
+        match verdict {
+          :quiet => true
+          :speech(_) => @is_accounted_for(result, speaker, time)
+          :leak(power) => any at, sources in @leaks.history {
+            time - 10 <= at <= time and any other, source in sources {
+              other != speaker
+                and source is :speech(louder)
+                and louder > power
+                and @is_accounted_for(result, other, at)
+            }
+          }
+        }
+      }
+    }
+  }
+
   while not @detectors[0].is_empty() or @player.backlog() > 0 {
     invariant @has_tracks_of(old self)
 
@@ -210,6 +267,13 @@ pub fn Conversation.finish<E>(take self, write: fn([u8]) fails E) -> Outcome fai
   outcome = (take @player).finish()
   proof history.kept_chunks_are_played(outcome, silent_byte)
   outcome
+}
+
+spec fn Conversation.is_accounted_for(self, outcome: Outcome, speaker: Int, time: Int) -> Bool {
+  each = @detectors.get(speaker) else return false
+  said = each.track.get(time) else return false
+  history.is_played(outcome, speaker, time, said.chunk)
+    or history.is_listed(outcome.lost, speaker, time)
 }
 
 // Leaves the next chunk of the output in `scratch`.
