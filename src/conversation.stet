@@ -107,7 +107,23 @@ pub fn Conversation.new(speakers: Size, format: Format, settings: Settings) -> C
 
 // Sets the threshold of each speaker on `auto`, for the stretch that's about to be heard.
 pub fn Conversation.follow_noise(edit self, stretch: [Chunks]) {
+  claim identical(self, Conversation { ..old self, thresholds: @thresholds })
+  spec encoding = (old @format).encoding
+  claim @thresholds.size == old @thresholds.size and every speaker, last in old @thresholds {
+    if last.choice is :auto {
+      identical(@thresholds[speaker], last.next(own_powers(stretch, speaker, encoding)))
+    }
+  }
+
   for speaker, edit each in @thresholds {
+    invariant @thresholds.size == old @thresholds.size and every i, last in old @thresholds {
+      if i < speaker and last.choice is :auto {
+        identical(@thresholds[i], last.next(own_powers(stretch, i, encoding)))
+      } else {
+        identical(@thresholds[i], last)
+      }
+    }
+
     if each.choice is :auto {
       each = each.next(own_powers(stretch, speaker, @format.encoding))
     }
@@ -115,9 +131,28 @@ pub fn Conversation.follow_noise(edit self, stretch: [Chunks]) {
 }
 
 fn own_powers(stretch: [Chunks], speaker: Size, encoding: Encoding) -> List<F64> {
-  stretch.filter_map(chunks => {
-    if chunks[speaker].is_empty() { none } else { some(encoding.power(chunks[speaker])) }
-  })
+  require every chunks in stretch { speaker < chunks.size }
+
+  // Nobody else's sound is measured, and nor is the time after the speaker's track has ended.
+  spec own = own_chunks(stretch, speaker)
+  claim result.size == own.size
+    and every i, chunk in own { identical(result[i], encoding.power(chunk)) }
+
+  var powers = List<F64>()
+  for time, chunks in stretch {
+    invariant powers.size == own_chunks(stretch[..time], speaker).size
+    invariant every i, chunk in own_chunks(stretch[..time], speaker) {
+      identical(powers[i], encoding.power(chunk))
+    }
+
+    if not chunks[speaker].is_empty() { powers.push(encoding.power(chunks[speaker])) }
+  }
+
+  powers
+}
+
+spec fn own_chunks(stretch: [Chunks], speaker: Size) -> List<List<u8>> {
+  stretch.map(chunks => chunks.get(speaker) else []).filter(chunk => chunk.size > 0)
 }
 
 // Takes the next chunk of each speaker's track, which is short or empty at the track's end. Once

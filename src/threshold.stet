@@ -50,6 +50,13 @@ pub type Threshold {
   has_followed: Bool = false,
 }
   claim identical(@power, sound.power_of(@level))
+  claim @lowest <= @level <= @highest
+
+  // A given threshold never moves, and no noise can make `auto` miss a voice at -25.
+  claim match @choice {
+    :fixed(given) => @lowest == given and @highest == given
+    :auto => -45 <= @lowest and @highest <= -25
+  }
 
 pub fn Threshold.new(choice: Choice) -> Threshold {
   level: Decibels = if choice is :fixed(given) { given } else { min_auto }
@@ -58,7 +65,14 @@ pub fn Threshold.new(choice: Choice) -> Threshold {
 
 // Returns the threshold for the speaker's next stretch, given the power of each chunk in it.
 pub fn Threshold.next(self, powers: [F64]) -> Threshold {
-  require @choice is :auto
+  proved require @choice is :auto
+
+  claim result.choice is :auto and result.has_followed == (@has_followed or powers.size > 0)
+  claim if powers.size == 0 or (@has_followed and powers.size < 1000) {
+    identical(result, self)
+  } else {
+    result.level == level_above_noise(powers)
+  }
 
   if powers.is_empty() or (@has_followed and powers.size < stretch_chunks) { return self }
   level = level_above_noise(powers)
@@ -75,10 +89,21 @@ pub fn Threshold.next(self, powers: [F64]) -> Threshold {
 // The noise is the next chunk after the quietest tenth. So it's at or under a level just when over
 // a tenth of the chunks are, and they needn't be sorted.
 fn level_above_noise(powers: [F64]) -> Decibels {
+  // It's the lowest level within the limits that's 10 dB above the noise, if any is.
+  claim -45 <= result <= -25
+  claim result == -25 or is_noise_at_most(powers, result - 10)
+  claim every lower in -45..result { not is_noise_at_most(powers, lower - 10) }
+
   for level in min_auto..max_auto {
+    invariant every lower in -45..level { not is_noise_at_most(powers, lower - 10) }
+
     max_noise = sound.power_of(level - margin)
     if powers.count(power => power <= max_noise) > powers.size / 10 { return level }
   }
 
   max_auto
+}
+
+spec fn is_noise_at_most(powers: [F64], level: Decibels) -> Bool {
+  10 * powers.count(power => power <= sound.power_of(level)) > powers.size
 }
