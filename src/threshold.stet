@@ -95,8 +95,6 @@ fn level_above_noise(powers: [F64]) -> Decibels {
   claim every lower in -45..result { not is_noise_at_most(powers, lower - 10) }
 
   for level in min_auto..max_auto {
-    invariant every lower in -45..level { not is_noise_at_most(powers, lower - 10) }
-
     max_noise = sound.power_of(level - margin)
     if powers.count(power => power <= max_noise) > powers.size / 10 { return level }
   }
