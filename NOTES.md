@@ -37,6 +37,7 @@ None.
 - Shorter tracks are taken to end in silence. The output is a whole number of chunks, and at least as long as the longest track. Options' times are rounded up to whole chunks, and can't be over 24 hours.
 - A track with fewer samples than its header says is refused, unless the size is a placeholder for an unknown one. In a file that's only 0xffffffff, and in a pipe it's any size within 64 KiB of 2 or 4 GiB.
 - A track with more samples than its header says is refused too, and never played with a warning. After the samples it may have only other whole sections, zeros, an ID3 or APE tag, or up to 7 stray bytes.
+- If anyone is on `auto`, every track is read 1,000 chunks ahead. That sound isn't waiting for its turn yet, so it takes no room in the pool and adds no lateness.
 - A track may be a pipe, which is read until it's closed. Tracks are read in step, so a program that writes several has to write them in step too.
 - The output has to be a file, with or without `--force`. One of over 4 GiB has an unknown size in its header.
 - An output that's one of the tracks is reported first, then one that exists, then a track that can't be opened, and then a wrong count of thresholds.

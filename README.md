@@ -28,11 +28,12 @@ A remark has a played row if any of it was played, even just its tail, and `late
 
 A track whose background noise reaches the threshold is one long remark, and everyone else waits for it. So each speaker with a played remark of over a minute gets a warning, before any about the pool:
 
-    one-voice: b.wav: one remark lasts 1200.00s, so if that is noise, try a higher --threshold
+    one-voice: b.wav: one remark lasts 1200.00s, so if that is noise, try a higher --threshold, or auto
 
 | Option | Default | What it sets |
 |-|-|-|
-| `--threshold` | -45 | The level, in dBFS, from which sound is speech. Raise it if noise runs remarks together. |
+| `--threshold` | -45 | The level, in dBFS, from which sound is speech, or `auto`. Raise it if noise runs remarks together. |
+| `--leak` | off | How far below another's speech a sound is taken for its leak, from 3 to 60 dB. |
 | `--lead-in` | 150ms | How much is always kept before speech. |
 | `--tail` | 150ms | How much is always kept after speech. |
 | `--max-pause` | 700ms | The longest pause inside a remark, from a tail to the next lead-in. So by default, over a second of silence ends a remark. |
@@ -41,8 +42,33 @@ A track whose background noise reaches the threshold is one long remark, and eve
 
 It exits with 0 if the track and the list were written, even if sound was lost, with 1 if something couldn't be read or written, and with 2 for a wrong command line, which includes an output that's refused because it exists or is a track. It exits with 102 if the options need more memory than there is. If the list goes to a pipe that's closed, the track is still saved, and it exits with 1, or with 141 if that happens partway through the list.
 
+## Noise and leaks
+If a microphone picks up a fan, or the other speaker, try this:
+
+    $ out/one-voice ann.wav bo.wav -o both.wav --threshold auto --leak 12
+    speaker  spoken           played            late  trimmed
+    ann.wav  0:00.35-0:04.95  0:00.35-0:04.95  0.00s    0.00s
+    bo.wav   0:02.85-0:06.25  0:04.95-0:08.35  2.10s    0.00s
+    ann.wav  0:11.85-0:13.65  0:11.85-0:13.65  0.00s    0.00s
+
+    ann.wav: threshold -45, leak 0.00s
+    bo.wav: threshold -45 to -32, leak 3.97s
+
+`--threshold` takes one value for everyone, or one for each speaker in their order, counting channels, as in `--threshold -50,auto`. With `auto`, each stretch of 1,000 chunks, about ten seconds, gets a threshold 10 dB above its noise, within -45 to -25. Its noise is the next chunk after the quietest tenth.
+
+With `--leak 12`, sound that reaches its threshold is a leak if another speaker has speech at least 12 dB louder, in the same 10 ms chunk or one of the 10 before it. A leak counts as silence.
+
+With either, the last lines give each speaker's lowest and highest threshold. `--leak` adds the total of their leaks, played or not.
+
+Both rules are guesses:
+
+- Noise that starts partway through a stretch can count as speech.
+- Soft unbroken speech can count as noise.
+- A quiet speaker talking under a loud one can count as a leak.
+- A leak inside a remark is still heard.
+
 ## How it works
-Sound moves in chunks of 10 ms. For each speaker, src/detector.stet labels them as speech, lead-in, tail, pause or idle. src/player.stet links each remark's chunks into a chain in src/pool.stet, and plays the oldest chain. Tracks are streamed, so an hour of three speakers at 48 kHz takes about a second, and 14 MB of memory.
+Sound moves in chunks of 10 ms. src/threshold.stet sets how loud each has to be, and src/leaks.stet finds the leaks among the loud ones. For each speaker, src/detector.stet labels the chunks as speech, lead-in, tail, pause or idle. src/player.stet links each remark's chunks into a chain in src/pool.stet, and plays the oldest chain. Tracks are streamed, so an hour of three speakers at 48 kHz takes about a second, and 14 MB of memory. If anyone is on `auto`, ten seconds of every track are read ahead, outside the pool. That adds about 1 MB a speaker at 48 kHz and 16 bits.
 
 ## What's proved
 These hold for any number of speakers, any sound and any options. They start at the chunks that `Conversation.hear` is given, and stop at the chunks that the player puts out and the rows that `Conversation.finish` returns. The claims on `finish` sum most of them up, in the terms of src/history.stet.
@@ -53,7 +79,9 @@ These hold for any number of speakers, any sound and any options. They start at 
 - Only pauses are trimmed from a remark, and a played remark's spoken length is its played, trimmed and lost lengths together.
 - Sound is lost only when the pool is full. The lost rows cover just the lost chunks, once each, with their speakers.
 - A playing remark always has its next chunk.
-- A chunk is speech exactly when its measured power reaches the threshold. Lead-ins, tails, pauses and the ends of remarks fall exactly where the options put them, counted in chunks.
+- A chunk is speech exactly when its measured power reaches its speaker's threshold and it isn't a leak. It's a leak exactly when another speaker has speech that's louder by `--leak`, taken as a ratio of powers, in that chunk or the 10 before it. Such speech is itself played or listed as lost, and each speaker's total counts just their leaks.
+- A threshold that's given never moves. One on `auto` stays within -45 to -25, and is worked out from just that speaker's own chunks, by the rule above, for each stretch that `Conversation.follow_noise` is given. An empty stretch, or a short one after the first, leaves it as it was.
+- Lead-ins, tails, pauses and the ends of remarks fall exactly where the options put them, counted in chunks.
 - The pool keeps the number of chunks that it was made with and never holds more, and adding or removing a chunk allocates nothing. The list's rows aren't in the pool, and grow with the conversation.
 - The limit on a pause is the longest pause when nothing waits, never rises with the backlog, and is zero from the catch-up backlog on.
 
@@ -66,6 +94,7 @@ Outside that path, three more things are proved:
 ## What's only tested
 - How much of each pause is kept for its backlog, inside a remark and between two, that a remark waits no longer than that, and who is played first in a tie. These are tested on drawn examples, and on generated conversations in every encoding, at rates where a chunk isn't exactly 10 ms, and with tracks that end at different times.
 - Reading WAV files and splitting their channels, turning the options into chunks, passing the player's chunks to the output file, and printing the list. These are tested by running the command on generated files, and on an hour's call through the built program.
+- Reading `--threshold` and `--leak`, dividing the tracks into stretches, setting each stretch's thresholds before it's heard, the lowest and highest threshold, and printing the lines after the list. These are tested on examples, and by comparing the built program with a slow model on generated lessons. That `auto` streams is tested on a pipe.
 - That each speaker is checked for noise, and the warnings' words and order. These are tested on generated lists at any sample rate, and by running the command on a minute of hum.
 - That a track is read whole or refused, whatever size its header gives, and that pipes are read as files are.
 - Measuring loudness, and turning decibels into power. All test sound is synthetic, so the defaults haven't been tuned on real voices.

@@ -1,4 +1,5 @@
-// The whole path from the speakers' sound to the output: a detector for each, and one player.
+// The whole path from the speakers' sound to the output: a threshold and a detector for each, one
+// leak finder, and one player.
 
 import ./detector { Detector, Label, Sound, Timing }
 import ./history { Piece }
