@@ -1,7 +1,7 @@
 # Notes
 
 ## Open questions
-None.
+- Should a labels' file that exists stop the whole run? Rule 7 keeps it from being replaced without `--force`. For now the run is refused before anything is saved, as it is for an output that exists. It could instead save the track and fail just the labels.
 
 ## Rules that must always hold
 1. I never hear two people at once, and nobody's remark is interrupted by another.
@@ -14,6 +14,8 @@ None.
 8. The warning about noise names every speaker who has a played remark of over a minute, and nobody else.
 9. Sound that reaches its speaker's threshold is speech, unless it's a leak of another's louder speech, which is itself played or listed as lost. The leak shown counts all such leaks.
 10. With `auto`, a speaker's thresholds depend on their own sound alone, and are never above -25.
+11. With `--labels`, every played remark has exactly one label, which covers just that remark in the output and names its speaker.
+12. The track, the list and the warnings are the same with `--labels` as without it, unless rule 7 refuses the run.
 
 ## Other rules
 - Remarks whose speech begins in the same 10 ms chunk play in the order of the command line, and then of the channels.
@@ -40,7 +42,14 @@ None.
 - If anyone is on `auto`, every track is read 1,000 chunks ahead. That sound isn't waiting for its turn yet, so it takes no room in the pool and adds no lateness.
 - A track may be a pipe, which is read until it's closed. Tracks are read in step, so a program that writes several has to write them in step too.
 - The output has to be a file, with or without `--force`. One of over 4 GiB has an unknown size in its header.
-- An output that's one of the tracks is reported first, then one that exists, then a track that can't be opened, and then a wrong count of thresholds.
+- An output that's one of the tracks is reported first, then one that exists, then the same two for the labels' file, then a track that can't be opened, and then a wrong count of thresholds.
 - An output that's a link is followed, and the link stays. One that leads to nothing needs no `--force`.
 - If standard output is redirected to a file, `-o /dev/stdout` is a link to a file that exists. With `--force` it's refused as a device.
 - A run that's killed outright or runs out of memory leaves a hidden temporary file beside the output, until the next run that starts to save that output. That file is the program's own, so rule 7 doesn't cover it, even if it's read through a link or standard input. A track with such a name is refused, so that it isn't removed.
+- The labels' name comes from the output's as it was typed, even if that's a link. A final `.wav` may mix small and capital letters, and may be the whole name.
+- The labels' file is treated as the output is: it has to be a file, a link to it is followed, and it's saved whole or not at all.
+- If the labels' name can't even be looked up, as when it's too long, only the labels fail.
+- Only the labels fail if their name leads to the output, or to a file that the list or the warnings are redirected to, even with `--force`.
+- The labels are saved after the track and before the list, so a closed pipe doesn't lose them. Their error comes after the warnings, and isn't shown if the list couldn't be printed.
+- Old labels stay beside a new track if the run has no `--labels`, or fails or is stopped before it saves them. Two runs that save one output at once may leave one's track and the other's labels.
+- A label's times are rounded as the list's are. So where a chunk isn't exactly 10 ms, as at 22,050 Hz, they may be up to 5 ms from the remark's edges.
