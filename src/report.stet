@@ -1,4 +1,4 @@
-// The list of what was played, how late, and what was lost.
+// The list of what was played, how late, and what was lost, and the labels for an audio editor.
 
 import printf
 import unicode
@@ -36,6 +36,34 @@ pub fn listing(outcome: Outcome, names: [Text], format: Format) -> Text {
   cells.append(rows.map(row => row.1))
   unicode.format_table(cells, [:left, :left, :left, :right, :right])
 }
+
+// Returns a line for each played remark, with its start, its end and its title between tabs.
+pub fn labels(remarks: [Played], names: [Text], format: Format) -> Text {
+  shown_names = names.map(as_listed)
+  var lines = ""
+  for region in regions(remarks, format) {
+    lines.add("{seconds(region.from)}\t{seconds(region.to)}\t{shown_names[region.speaker]}")
+    if region.late > 0 { lines.add(" ({seconds(region.late)}s late)") }
+    lines.add("\n")
+  }
+
+  lines
+}
+
+// What one label says, in hundredths of a second.
+data Region { speaker: Size, from: Int, to: Int, late: Int }
+
+fn regions(remarks: [Played], format: Format) -> List<Region> {
+  remarks.map(remark => Region {
+    speaker: remark.speaker,
+    from: format.hundredths(remark.played.from),
+    to: format.hundredths(remark.played.to),
+    late: format.hundredths(remark.played.from - remark.spoken.from),
+  })
+}
+
+// The list's table replaces tabs, line breaks and other controls, and leaves out direction marks.
+fn as_listed(name: Text) -> Text { unicode.format_table([[name]], [:left]).trim_suffix("\n") }
 
 // Returns a line for each speaker, with the thresholds that were used and how much was a leak.
 pub fn speaker_lines(summaries: [Summary], names: [Text], format: Format) -> Text {
@@ -114,10 +142,9 @@ spec fn is_over_a_minute(chunks: Int, format: Format) -> Bool {
   chunks * format.chunk_samples() * 1000 >= 60_005 * format.rate
 }
 
-fn length(chunks: Size, format: Format) -> Text {
-  hundredths = format.hundredths(chunks)
-  "{hundredths / 100}.{(hundredths % 100).zero_pad(2)}s"
-}
+fn length(chunks: Size, format: Format) -> Text { "{seconds(format.hundredths(chunks))}s" }
+
+fn seconds(hundredths: Int) -> Text { "{hundredths / 100}.{(hundredths % 100).zero_pad(2)}" }
 
 fn times(stretch: Stretch, format: Format) -> Text {
   "{clock_time(format.hundredths(stretch.from))}-{clock_time(format.hundredths(stretch.to))}"

@@ -30,6 +30,51 @@ test "times don't drift where a chunk is a little over 10 ms" {
     == "0:00.00-60:08.16"
 }
 
+test "a label has the played times in seconds, and says how late unless it's on time" {
+  remarks = [
+    Played { speaker: 1, spoken: stretch(5, 6250), played: stretch(5, 6250), trimmed: 0 },
+    Played { speaker: 0, spoken: stretch(7, 500), played: stretch(6250, 6700), trimmed: 43 },
+    Played { speaker: 1, spoken: stretch(6699, 6704), played: stretch(6700, 6705), trimmed: 0 },
+  ]
+
+  expect labels(remarks, ["ann", "bo"], Format { rate: 8000, encoding: :signed16 }) == """
+    0.05\t62.50\tbo
+    62.50\t67.00\tann (62.43s late)
+    67.00\t67.05\tbo (0.01s late)
+
+    """
+}
+
+test "a label is rounded as the list is, where a chunk is a little over 10 ms" {
+  remark = Played {
+    speaker: 0,
+    spoken: stretch(220, 360_000),
+    played: stretch(221, 360_000),
+    trimmed: 1,
+  }
+
+  // The start is rounded up and the spoken start down, but it's still one chunk late.
+  expect labels([remark], ["ann"], Format { rate: 22_050, encoding: :signed16 })
+    == "2.22\t3608.16\tann (0.01s late)\n"
+}
+
+fn check_label_names(name: Text) {
+  remark = Played { speaker: 0, spoken: stretch(0, 1), played: stretch(0, 1), trimmed: 0 }
+  format = Format { rate: 8000, encoding: :signed16 }
+  label = labels([remark], [name], format)
+  expect label.count("\t") == 2 and label.count("\n") == 1 and not label.contains("\r")
+
+  shown = label.trim_prefix("0.00\t0.01\t").trim_suffix("\n")
+  row = listing(Outcome { played: [remark], lost: [] }, [name], format).lines()[1]
+  expect row.strip_prefix(shown)?.trim_start() == "0:00.00-0:00.01  0:00.00-0:00.01  0.00s    0.00s"
+}
+
+test "an awkward name is labeled as the list shows it" {
+  check_label_names(each("a\tb", "a\r\n", "a\u{200e}b", "\u{202e}a", " Zoë ", "call.wav:2"))
+}
+
+test "any name is labeled as the list shows it" (name: Text) { check_label_names(name) }
+
 // Most of these remarks last within a chunk or two of a minute. Little of each is played.
 fn draw_outcome(edit rng: random.Rng, speakers: Size, format: Format) -> Outcome {
   var outcome = Outcome { played: [], lost: [] }
