@@ -1,7 +1,8 @@
-// Saves the output as a WAV file, without holding it in memory.
+// Saves the output as a WAV file, without holding it in memory, and its labels beside it.
 
 import file_changes { Writer }
 import io
+import system { Setting }
 import ./sound { Format }
 import ./wav
 
@@ -27,4 +28,19 @@ pub fn save<E>(path: Path, format: Format, fill: fn(fn([u8]) fails io.Error) fai
     file.add(List.filled(wav.padding(data_size), format.encoding.silent_byte))
     file.rewrite(0, wav.header(format, data_size))
   })
+}
+
+// Returns the output's name with .txt in place of a final .wav, or else with .txt added.
+pub fn labels_path(out: Setting) -> Path {
+  if not out.lower_ascii().ends_with(".wav") { return "{out}.txt" }
+
+  // The library takes a name that's just .wav for a hidden file with no extension.
+  if out.size == 4 or out[..out.size - 4].ends_with("/") { return "{out.parent_folder()}/.txt" }
+  renamed = out.with_extension("txt") else panic("it ends in a name")
+  "{renamed}"
+}
+
+// Saves them as the track is saved, so a pipe or a device is refused.
+pub fn save_labels(path: Path, labels: Str) {
+  file_changes.save_by_writer(path, (edit file) => file.add(labels))
 }
