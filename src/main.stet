@@ -18,9 +18,10 @@ import ./sound { Format, Span }
 import ./threshold { Choices, WrongCount }
 import ./tracks { Mismatch, Tracks }
 
-// The output is the only file that's ever changed, and only by `run`, which checks it first.
-claim never uses files except [files.read, output.save]
+// Only the output and its labels are ever changed, and only by `run`, which checks them first.
+claim never uses files except [files.read, output.save, output.save_labels]
 claim never uses output.save except [run]
+claim never uses output.save_labels except [run]
 
 const program = "one-voice"
 const usual = Choices { values: [:fixed(-45)] }
@@ -30,7 +31,8 @@ const usual = Choices { values: [:fixed(-45)] }
 data Options {
   tracks: Files,
   out: cli.File,               // the WAV file to write
-  force: Bool,                 // replace OUT if it exists
+  labels: Bool,                // save labels for an audio editor beside OUT, in a .txt file
+  force: Bool,                 // replace OUT and its labels if they exist
   threshold: Choices = usual,  // the dBFS where speech starts, or auto, for all or each speaker
   leak: Margin?,               // sound this far below another's speech is a leak, in dB
   lead_in: Span = 150ms,       // how much to keep before speech
@@ -61,7 +63,8 @@ fn Options.settings(self, speakers: Size, format: Format) -> Settings {
 }
 
 data OutputIsInput {}
-data OutputExists {}
+data OutputExists { name: Text }
+data LabelsAreInput { name: Text }
 data TemporaryTrack { name: Text }
 
 fn run(options: Options) {
@@ -81,12 +84,28 @@ fn run(options: Options) {
   }
 
   // A folder, a pipe or a device is left for the save to refuse, since --force wouldn't help.
-  if not options.force and io.stat(options.out.path())?.kind == :file { fail OutputExists {} }
+  if not options.force and io.stat(options.out.path())?.kind == :file {
+    fail OutputExists { name: options.out.text() }
+  }
+
+  // An error that's only about the labels waits until everything else is done.
+  var labels_error: io.Error? = none
+  labels_path = output.labels_path(options.out.setting())
+  if options.labels {
+    check_labels_path(labels_path, options) catch io.Error(e) { labels_error = e }
+  }
 
   var speakers = open_tracks(options.tracks)
   format = speakers.format()
   settings = options.settings(speakers.names.size, format)
   (outcome, summaries) = play(edit speakers, settings, options.out.path())
+
+  // The labels come before the list, since a closed pipe would end the program.
+  if options.labels and labels_error is none {
+    labels = report.labels(outcome.played, speakers.names, format)
+    output.save_labels(labels_path, labels) catch e { labels_error = e }
+  }
+
   io.with_stdout(print => {
     print(report.listing(outcome, speakers.names, format))
     if settings.has_auto() or settings.leak is not none {
@@ -96,6 +115,19 @@ fn run(options: Options) {
 
   for warning in report.warnings(outcome, summaries, speakers.names, format) {
     Log.line("one-voice: {system.unquoted_line(warning)}")
+  }
+
+  if labels_error is some(e) { fail e }
+}
+
+// The user's files are as safe from the labels as they are from the output.
+fn check_labels_path(path: Path, options: Options) {
+  for file in options.tracks {
+    if io.is_same_file(file.path(), path) { fail LabelsAreInput { name: path.display() } }
+  }
+
+  if not options.force and io.stat(path)?.kind == :file {
+    fail OutputExists { name: path.display() }
   }
 }
 
@@ -138,9 +170,13 @@ fn play(edit speakers: Tracks, settings: Settings, out: Path) -> (Outcome, List<
 
 fn report_error(message: Str) -> u8 { io.report(1, "one-voice: {system.unquoted_line(message)}") }
 
-fn already_exists(out: cli.File) -> LogLine {
-  name = system.unquoted_line(out.text())
-  "{name} already exists, so choose another --out, or add --force to replace it"
+fn already_exists(name: Str) -> LogLine {
+  shown = system.unquoted_line(name)
+  "{shown} already exists, so choose another --out, or add --force to replace it"
+}
+
+fn labels_are_input(name: Str) -> LogLine {
+  "the labels' file {system.unquoted_line(name)} is one of the tracks, so choose another --out"
 }
 
 fn wrong_count(speakers: Size) -> LogLine {
@@ -152,7 +188,8 @@ fn run_command_line() -> u8 {
   run(options) catch failure {
     return match failure {
       OutputIsInput(_) => cli.report(cli.invalid(program, "--out is one of the tracks"))
-      OutputExists(_) => cli.report(cli.invalid(program, already_exists(options.out)))
+      OutputExists(e) => cli.report(cli.invalid(program, already_exists(e.name)))
+      LabelsAreInput(e) => cli.report(cli.invalid(program, labels_are_input(e.name)))
       WrongCount(e) => cli.report(cli.invalid(program, wrong_count(e.speakers)))
       TemporaryTrack(e) => report_error("{e.name}: it's a temporary file, so rename it first")
       Unusable(e) => report_error("{e.name}: {e.problem.message}")
