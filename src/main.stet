@@ -65,6 +65,7 @@ fn Options.settings(self, speakers: Size, format: Format) -> Settings {
 data OutputIsInput {}
 data OutputExists { name: Text }
 data LabelsAreInput { name: Text }
+data LabelsNotSaved { name: Text, problem: Text }
 data TemporaryTrack { name: Text }
 
 fn run(options: Options) {
@@ -88,11 +89,11 @@ fn run(options: Options) {
     fail OutputExists { name: options.out.text() }
   }
 
-  // An error that's only about the labels waits until everything else is done.
-  var labels_error: io.Error? = none
+  // A problem that's only with the labels is reported once everything else is done.
+  var labels_problem: Text? = none
   labels_path = output.labels_path(options.out.setting())
   if options.labels {
-    check_labels_path(labels_path, options) catch io.Error(e) { labels_error = e }
+    check_labels_path(labels_path, options) catch io.Error(e) { labels_problem = "{e.reason}" }
   }
 
   var speakers = open_tracks(options.tracks)
@@ -101,9 +102,11 @@ fn run(options: Options) {
   (outcome, summaries) = play(edit speakers, settings, options.out.path())
 
   // The labels come before the list, since a closed pipe would end the program.
-  if options.labels and labels_error is none {
+  if options.labels and labels_problem is none {
     labels = report.labels(outcome.played, speakers.names, format)
-    output.save_labels(labels_path, labels) catch e { labels_error = e }
+    labels_problem = try_to_save_labels(labels_path, labels, options.out.path()) catch e {
+      "{e.reason}"
+    }
   }
 
   io.with_stdout(print => {
@@ -117,7 +120,9 @@ fn run(options: Options) {
     Log.line("one-voice: {system.unquoted_line(warning)}")
   }
 
-  if labels_error is some(e) { fail e }
+  if labels_problem is some(problem) {
+    fail LabelsNotSaved { name: labels_path.display(), problem }
+  }
 }
 
 // The user's files are as safe from the labels as they are from the output.
@@ -129,6 +134,16 @@ fn check_labels_path(path: Path, options: Options) {
   if not options.force and io.stat(path)?.kind == :file {
     fail OutputExists { name: path.display() }
   }
+}
+
+// Saves them, or returns what else of this run's they would replace. The track has to be saved by
+// now, since until then a link between its name and theirs may lead to nothing.
+fn try_to_save_labels(path: Path, labels: Str, out: Path) -> Text? {
+  if io.is_same_file(path, out) { return "it's the same file as --out" }
+  if io.is_same_file(path, "/dev/stdout") { return "it's where the list goes" }
+  if io.is_same_file(path, "/dev/stderr") { return "it's where the warnings go" }
+  output.save_labels(path, labels)
+  none
 }
 
 // Opens them all before it reads any, since a program that writes several pipes may do the same.
@@ -191,6 +206,7 @@ fn run_command_line() -> u8 {
       OutputExists(e) => cli.report(cli.invalid(program, already_exists(e.name)))
       LabelsAreInput(e) => cli.report(cli.invalid(program, labels_are_input(e.name)))
       WrongCount(e) => cli.report(cli.invalid(program, wrong_count(e.speakers)))
+      LabelsNotSaved(e) => report_error("{e.name}: {e.problem}")
       TemporaryTrack(e) => report_error("{e.name}: it's a temporary file, so rename it first")
       Unusable(e) => report_error("{e.name}: {e.problem.message}")
       Mismatch(e) => report_error("{e.name}: it's {e.found}, but the first track is {e.expected}")

@@ -1,5 +1,5 @@
 #!/usr/bin/env python3
-"""Tries every kind of output on the built program, and checks every file in the folder after it."""
+"""Tries every kind of output and labels' file on the built program, and checks every file after."""
 import itertools
 import os
 import struct
@@ -35,14 +35,15 @@ def files_in(top):
     return {str(path.relative_to(top)): path.read_bytes() for path in found}
 
 
-def run(*arguments):
-    """Returns the exit code, the messages, and what's in each file that changed or went missing."""
+def run_fully(arguments, more_links):
+    """Returns the finished process, and what's in each file that changed or went missing."""
+    links = LINKS | more_links
     top = Path(tempfile.mkdtemp(dir="."))
     (top / "folder").mkdir()
     os.mkfifo(top / "pipe")
     for name, contents in FILES.items():
         (top / name).write_bytes(contents)
-    for name, target in LINKS.items():
+    for name, target in links.items():
         (top / name).symlink_to(target)
     for name in ["ann", "bo"]:
         os.link(top / name, top / f"also-{name}")
@@ -51,11 +52,17 @@ def run(*arguments):
     command = [os.environ["PROGRAM"], *arguments]
     done = subprocess.run(command, cwd=top, capture_output=True, encoding="utf-8", timeout=30)
     after = files_in(top)
-    assert (done.stdout != "") == (done.returncode == 0), arguments
-    assert {name: os.readlink(top / name) for name in LINKS} == LINKS, arguments
+    assert {name: os.readlink(top / name) for name in links} == links, arguments
     changed = [name for name in before | after if before.get(name) != after.get(name)]
-    messages = done.stderr.removeprefix(HARD_LINK_NOTICE)
-    return done.returncode, messages, {name: after.get(name) for name in changed}
+    done.stderr = done.stderr.removeprefix(HARD_LINK_NOTICE)
+    return done, {name: after.get(name) for name in changed}
+
+
+def run(*arguments):
+    """Returns the exit code, the messages and the changes."""
+    done, changes = run_fully(arguments, {})
+    assert (done.stdout != "") == (done.returncode == 0), arguments
+    return done.returncode, done.stderr, changes
 
 
 def saved(name):
@@ -113,4 +120,71 @@ def check_outputs():
         assert found == expected(tracks, out, "--force" in flags), (tracks, out, flags, found)
 
 
+LABELS = b"0.00\t0.01\tann\n"
+LIST = (
+    "speaker  spoken           played            late  trimmed\n"
+    "ann      0:00.00-0:00.01  0:00.00-0:00.01  0.00s    0.00s\n"
+)
+UNUSABLE_FOR_LABELS = {
+    "folder": "it's a folder",
+    "pipe": "it's a pipe, a socket or a device that can't be used here",
+    "/dev/null": "the path or the operation is invalid",
+    "out.txt": "the path or the operation is invalid",  # A link to itself can't be looked up.
+    "out.wav": "it's the same file as --out",
+}
+
+
+def run_with_labels(out, links, flags):
+    """Returns the exit code, the messages and the changes. Only a refused run prints no list."""
+    done, changes = run_fully(["ann", "-o", out, "--labels", *flags], links)
+    assert done.stdout == ("" if done.returncode == 2 else LIST), (out, links, flags)
+    return done.returncode, done.stderr, changes
+
+
+def expected_with_labels(target, is_forced):
+    if target in NAMES_OF_ANN:
+        return refused("the labels' file out.txt is one of the tracks, so choose another --out")
+    if target in TAKEN and not is_forced:
+        return refused("out.txt already exists, so choose another --out, or add --force to replace it")
+    if target in UNUSABLE_FOR_LABELS:
+        return 1, f"one-voice: out.txt: {UNUSABLE_FOR_LABELS[target]}\n", {"out.wav": TRACK}
+    return 0, "", {"out.wav": TRACK, (TAKEN | FREE)[target]: LABELS}
+
+
+def check_labels():
+    targets = [*NAMES_OF_ANN, *TAKEN, *FREE, *UNUSABLE_FOR_LABELS]
+    for target, flags in itertools.product(targets, [[], ["--force"]]):
+        found = run_with_labels("out.wav", {"out.txt": target}, flags)
+        assert found == expected_with_labels(target, "--force" in flags), (target, flags, found)
+
+    # They go beside the name that was typed, in any folder, even if that's a link.
+    for out, track, labels in [
+        ("folder/new.wav", "folder/new.wav", "folder/new.txt"),
+        ("folder/.wav", "folder/.wav", "folder/.txt"),
+        ("\udcff.WAV", "\udcff.WAV", "\udcff.txt"),
+        ("to-new", "new", "to-new.txt"),
+    ]:
+        assert run_with_labels(out, {}, []) == (0, "", {track: TRACK, labels: LABELS}), out
+
+    message = "one-voice: out.txt: it's the same file as --out\n"
+    assert run_with_labels("out.wav", {"out.wav": "out.txt"}, []) == (1, message, {"out.txt": TRACK})
+
+    longest = "x" * os.pathconf(".", "PC_NAME_MAX")
+    message = f"one-voice: {longest}.txt: the path or the operation is invalid\n"
+    assert run_with_labels(longest, {}, []) == (1, message, {longest: TRACK})
+
+
+def check_redirections():
+    Path("ann").write_bytes(TRACK)
+    for redirection, kept in [
+        ("> out.txt 2>&1", f"{LIST}one-voice: out.txt: it's where the list goes\n"),
+        ("2> out.txt > list", "one-voice: out.txt: it's where the warnings go\n"),
+    ]:
+        command = f'"$PROGRAM" ann -o out.wav --labels --force {redirection}'
+        assert subprocess.run(command, shell=True, timeout=30).returncode == 1
+        assert Path("out.txt").read_text() == kept and Path("out.wav").read_bytes() == TRACK
+
+
 check_outputs()
+check_labels()
+check_redirections()
