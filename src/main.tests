@@ -2,7 +2,7 @@
 
 import random
 import server/scenarios {
-  CommandResult, check_concurrent, main_host, read_file, read_file_bytes, run_command,
+  CommandResult, check_concurrent, main_host, read_file, read_file_bytes, remove_file, run_command,
   start_command, write_file,
 }
 import ./player { Stretch }
@@ -606,6 +606,37 @@ test "a reader that goes away doesn't lose the labels" with scenarios {
   })
 }
 
+test "whatever fails, labels are saved whole, and only after their track" with scenarios {
+  with_tool(() => {
+    write_file("out", track("Z"))
+    write_file("out.txt", "old")
+    var exit_code = 1
+    simulate(() => {
+      exit_code = run_command("{both} --catch-up 300ms --force --labels").exit_code
+    })
+
+    has_new_track = read_file_bytes("out") == track(" .ABCDEFGH..UV..WX ")
+    if read_file("out.txt") == "0.10\t1.10\tann\n1.10\t1.90\tbo (0.80s late)\n" {
+      expect has_new_track
+    } else {
+      expect exit_code != 0 and read_file("out.txt") == "old"
+      expect has_new_track or read_file_bytes("out") == track("Z")
+    }
+  })
+}
+
+test "whatever fails, a file with the labels' name is kept without --force" with scenarios {
+  with_tool(() => {
+    write_file("out.txt", "notes")
+    simulate(() => { expect run_command("{both} --labels").exit_code != 0 })
+    expect read_file("out.txt") == "notes"
+  })
+}
+
+test "two forced runs that share a labels' file act as if one ran after the other" with scenarios {
+  with_tool(() => check_concurrent("ann -o a --labels --force", "bo -o a.wav --labels --force"))
+}
+
 // The proofs start at the speakers' chunks, and stop at the output's chunks and the outcome. The
 // test below covers what lies on each side: files, channels, options and the printed list.
 
@@ -669,6 +700,18 @@ fn seconds(chunks: Int, rate: Int) -> Text {
 // These conversations are over within ten seconds.
 fn span(stretch: Stretch, rate: Int) -> Text {
   "0:0{seconds(stretch.from, rate)}-0:0{seconds(stretch.to, rate)}"
+}
+
+// Reads the labels off the list's rows, which have one space between their columns.
+fn labels_for(rows: [Text]) -> Text {
+  var labels = ""
+  for row in rows {
+    [speaker, _, played, late, _] = row.split(' ').list() else continue
+    labels.add("{played.replace("0:0", "").replace("-", "\t")}\t{speaker}")
+    labels.add(if late == "0.00s" { "\n" } else { " ({late} late)\n" })
+  }
+
+  labels
 }
 
 fn chunks_for(ms: Int, rate: Int) -> Size {
@@ -736,5 +779,9 @@ test "the command plays any files as their channels play in memory" (
     expect finished.exit_code == 0 and read_file_bytes("out") == expected
     rows = finished.stdout.lines()[1..].map(line => line.words().list().join(" "))
     expect rows.sorted() == rows_for(outcome, names, rate).sorted()
+
+    remove_file("out")
+    expect run_command("{command} --labels") == finished and read_file_bytes("out") == expected
+    expect read_file("out.txt") == labels_for(rows)
   })
 }

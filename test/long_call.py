@@ -5,6 +5,7 @@ Ann and Bo are the two channels of one file, and Cy has a file of her own. Each 
 swells and fades, so its first and last samples are too soft to be classified as speech.
 """
 import array
+import filecmp
 import math
 import os
 import random
@@ -83,6 +84,17 @@ for row in rows:
     assert output.startswith(words[0].tobytes(), at), row
     for word in words:
         at = output.index(word.tobytes(), at, 2 * end) + 2 * len(word)
+
+# The labels change nothing else, and cover just the stretches that were checked above.
+command[-1:] = ["labeled.wav", "--labels"]
+labeled = subprocess.run(command, capture_output=True, text=True)
+assert (labeled.returncode, labeled.stdout, labeled.stderr) == (0, result.stdout, "")
+assert filecmp.cmp("out.wav", "labeled.wav", shallow=False)
+with open("labeled.txt", newline="") as file:
+    for label, (name, _, played, late, _) in zip(file, rows, strict=True):
+        start, end = samples_in(played)
+        title = name if late == "0.00s" else f"{name} ({late} late)"
+        assert label == f"{start / RATE:.2f}\t{end / RATE:.2f}\t{title}\n", label
 
 assert sum(row[3] != "0.00s" for row in rows) > 100, "the call has too few overlaps"
 assert sum(row[4] != "0.00s" for row in rows) > 100, "too few pauses were trimmed"
