@@ -80,6 +80,31 @@ fn run(options: Options) {
       or any io.stat(path) returned found { identical(path, out) and found?.kind != :file }
   }
 
+  // The limits allow any file, so these say which two are meant.
+  claim before output.save(out, _, _) { identical(out, options.out.path()) }
+  claim before output.save_labels(saved, _) {
+    options.labels and identical(saved, output.labels_path(options.out.setting()))
+  }
+
+  // The user's files are as safe from the labels as they are from the output.
+  claim before output.save_labels(saved, _) {
+    every file in options.tracks { io.is_same_file(file.path(), saved) returned false }
+  }
+
+  claim before output.save_labels(saved, _) {
+    options.force
+      or any io.stat(path) returned found { identical(path, saved) and found?.kind != :file }
+  }
+
+  // No labels are saved without their track, or over it.
+  claim before output.save_labels(saved, _) {
+    output.save returned _
+      and after output.save(out, _, _) returned _ { io.is_same_file(saved, out) returned false }
+  }
+
+  // A run that's asked for labels doesn't succeed without them.
+  claim if succeeds and options.labels { output.save_labels returned _ }
+
   for file in options.tracks {
     if io.is_same_file(file.path(), options.out.path()) { fail OutputIsInput {} }
   }
@@ -125,7 +150,7 @@ fn run(options: Options) {
   }
 }
 
-// The user's files are as safe from the labels as they are from the output.
+// Refuses the labels' file for the same reasons as the output.
 fn check_labels_path(path: Path, options: Options) {
   for file in options.tracks {
     if io.is_same_file(file.path(), path) { fail LabelsAreInput { name: path.display() } }

@@ -42,5 +42,9 @@ pub fn labels_path(out: Setting) -> Path {
 
 // Saves them as the track is saved, so a pipe or a device is refused.
 pub fn save_labels(path: Path, labels: Str) {
+  claim never uses files except [files.read, file_changes.save_by_writer, Writer.add]
+  claim before file_changes.save_by_writer(saved, _, _) { identical(saved, path) }
+  claim file_changes.save_by_writer.calls.size == 1
+
   file_changes.save_by_writer(path, (edit file) => file.add(labels))
 }

@@ -54,12 +54,36 @@ pub fn labels(remarks: [Played], names: [Text], format: Format) -> Text {
 data Region { speaker: Size, from: Int, to: Int, late: Int }
 
 fn regions(remarks: [Played], format: Format) -> List<Region> {
+  // Each remark has one, in the same order, with its speaker and its place in the output.
+  claim result.size == remarks.size and every i, remark in remarks {
+    result[i].speaker == remark.speaker
+      and is_nearest(result[i].from, remark.played.from, format)
+      and is_nearest(result[i].to, remark.played.to, format)
+      and is_nearest(result[i].late, remark.played.from - remark.spoken.from, format)
+  }
+
+  // Rounding never makes two of them overlap, or leaves one with nothing to hear.
+  claim if player.take_turns(remarks) {
+    every j, later in result {
+      every i in 0..j { result[i].to <= later.from }
+    }
+  }
+
+  claim every i, remark in remarks {
+    if remark.played.from < remark.played.to { result[i].from < result[i].to }
+  }
+
   remarks.map(remark => Region {
     speaker: remark.speaker,
     from: format.hundredths(remark.played.from),
     to: format.hundredths(remark.played.to),
     late: format.hundredths(remark.played.from - remark.spoken.from),
   })
+}
+
+// The chunks last that many hundredths of a second, give or take half of one.
+spec fn is_nearest(hundredths: Int, chunks: Int, format: Format) -> Bool {
+  2 * (hundredths * format.rate - chunks * format.chunk_samples() * 100).abs() <= format.rate
 }
 
 // The list's table replaces tabs, line breaks and other controls, and leaves out direction marks.
