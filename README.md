@@ -32,6 +32,7 @@ A track whose background noise reaches the threshold is one long remark, and eve
 
 | Option | Default | What it sets |
 |-|-|-|
+| `--labels` | off | Whether labels for an audio editor are saved beside the output. |
 | `--threshold` | -45 | The level, in dBFS, from which sound is speech, or `auto`. Raise it if noise runs remarks together. |
 | `--leak` | off | How far below another's speech a sound is taken for its leak, from 3 to 60 dB. |
 | `--lead-in` | 150ms | How much is always kept before speech. |
@@ -40,7 +41,24 @@ A track whose background noise reaches the threshold is one long remark, and eve
 | `--catch-up` | 5s | The backlog at which pauses are trimmed to nothing. |
 | `--pool` | 60s | How much sound can wait, for all speakers together. |
 
-It exits with 0 if the track and the list were written, even if sound was lost, with 1 if something couldn't be read or written, and with 2 for a wrong command line, which includes an output that's refused because it exists or is a track. It exits with 102 if the options need more memory than there is. If the list goes to a pipe that's closed, the track is still saved, and it exits with 1, or with 141 if that happens partway through the list.
+It exits with 0 if the track, the list and any labels were written, even if sound was lost, with 1 if something couldn't be read or written, and with 2 for a wrong command line, which includes an output or a labels' file that's refused because it exists or is a track. It exits with 102 if the options need more memory than there is. If the list goes to a pipe that's closed, the track and any labels are still saved, and it exits with 1, or with 141 if that happens partway through the list.
+
+## Labels
+To find a remark in an audio editor, add `--labels`, and import the text file that's saved beside the output:
+
+    $ out/one-voice ann.wav bo.wav -o both.wav --labels
+    speaker  spoken           played            late  trimmed
+    ann.wav  0:00.35-0:04.95  0:00.35-0:04.95  0.00s    0.00s
+    bo.wav   0:01.55-0:06.25  0:04.95-0:09.43  3.40s    0.22s
+    ann.wav  0:09.35-0:11.15  0:10.03-0:11.83  0.68s    0.00s
+    $ cat both.txt
+    0.35	4.95	ann.wav
+    4.95	9.43	bo.wav (3.40s late)
+    10.03	11.83	ann.wav (0.68s late)
+
+Each played row has a line, with its start and end in seconds, and its speaker, between tabs. The file has the output's name with `.txt` in place of a final `.wav`, or else added, so `take.2` gives `take.2.txt`.
+
+As with the output, the run is refused if that file exists and there's no `--force`, or if it's one of the tracks. If the track can't be saved, no labels are. If only the labels fail, you still get the track, the list and the warnings, and then an error that names their file.
 
 ## Noise and leaks
 If a microphone picks up a fan, or the other speaker, try this:
@@ -85,9 +103,11 @@ These hold for any number of speakers, any sound and any options. They start at 
 - The pool keeps the number of chunks that it was made with and never holds more, and adding or removing a chunk allocates nothing. The list's rows aren't in the pool, and grow with the conversation.
 - The limit on a pause is the longest pause when nothing waits, never rises with the backlog, and is zero from the catch-up backlog on.
 
-Outside that path, three more things are proved:
+Outside that path, these are proved too:
 
-- Saving the output is the only change to any file, and it starts only after each track has been found to be a different file. Without `--force`, it also starts only after the system has reported no file at the output's path.
+- Saving the output, and its labels with `--labels`, is the only change to any file. Each save starts only after each track has been found to be a different file. Without `--force`, it also starts only after the system has reported no file at its path.
+- The labels are saved only after the output has been, and has been found to be a different file. A run with `--labels` doesn't succeed without saving them.
+- Before the labels are turned into text, there's one for each played row, in order, with its speaker, and its played times and lateness to the nearest hundredth of a second. Rounding never makes two overlap, or makes one empty.
 - The check for noise picks out a speaker exactly when one of their played rows was spoken for over 60.00s, after rounding, and finds the longest.
 - Parsing a WAV file's format section can't crash.
 
@@ -96,10 +116,11 @@ Outside that path, three more things are proved:
 - Reading WAV files and splitting their channels, turning the options into chunks, passing the player's chunks to the output file, and printing the list. These are tested by running the command on generated files, and on an hour's call through the built program.
 - Reading `--threshold` and `--leak`, dividing the tracks into stretches, setting each stretch's thresholds before it's heard, the lowest and highest threshold, and printing the lines after the list. These are tested on examples, and by comparing the built program with a slow model on generated lessons. That `auto` streams is tested on a pipe.
 - That each speaker is checked for noise, and the warnings' words and order. These are tested on generated lists at any sample rate, and by running the command on a minute of hum.
+- The name and text of the labels' file, that they're made from the list's own rows, and that `--labels` leaves the track, the list and the warnings as they were. These are tested on examples, generated files and an hour's call.
 - That a track is read whole or refused, whatever size its header gives, and that pipes are read as files are.
 - Measuring loudness, and turning decibels into power. All test sound is synthetic, so the defaults haven't been tuned on real voices.
-- Reading `--force` from the command line, which error comes first, and what happens when the output is a link, a folder, a pipe or a device. These are tested on real files.
-- That the output is saved whole or not at all, under simulated crashes, disk faults and a second run.
+- Reading `--force` from the command line, which error comes first, and what happens when the output or the labels' file is a link, a folder, a pipe or a device. These are tested on real files.
+- That the output and the labels are each saved whole or not at all, under simulated crashes, disk faults and a second run.
 - That a run comes to an end. The proofs say what's true of one that does.
 
 Other indexes, sizes and sums are checked at run time.
