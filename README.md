@@ -89,37 +89,39 @@ Both rules are guesses:
 Sound moves in chunks of 10 ms. src/threshold.stet sets how loud each has to be, and src/leaks.stet finds the leaks among the loud ones. For each speaker, src/detector.stet labels the chunks as speech, lead-in, tail, pause or idle. src/player.stet links each remark's chunks into a chain in src/pool.stet, and plays the oldest chain. Tracks are streamed, so an hour of three speakers at 48 kHz takes about a second, and 14 MB of memory. If anyone is on `auto`, ten seconds of every track are read ahead, outside the pool. That adds about 1 MB a speaker at 48 kHz and 16 bits.
 
 ## What's proved
-These hold for any number of speakers, any sound and any options. They start at the chunks that `Conversation.hear` is given, and stop at the chunks that the player puts out and the rows that `Conversation.finish` returns. The claims on `finish` sum most of them up, in the terms of src/history.stet.
+These hold for any number of speakers, any sound and any options. They cover the sound from when it has been cut into 10 ms chunks until the output and the list are ready to be written. Reading the tracks and the options, and writing the results, are only tested.
 
-- Every chunk of speech, and of its lead-in and tail, is played byte for byte during its own remark's turn, or else is listed as lost.
+"Speech" here is what the threshold and `--leak` take for speech. A voice that they take for silence can be left out, and isn't listed as lost.
+
+- All speech, with its lead-in and tail, is played byte for byte during its own remark's turn, or else is listed as lost.
 - Remarks never overlap, are played in the order that their lead-ins began, and are never played before they were spoken.
-- Each played row is one whole remark, and no remark has two. Where the row says that it was played, the output has just the chunks that were kept of it, once each and in order. The rest of the output is silence, and it lasts at least as long as the tracks.
+- Each played row is one whole remark, and no remark has two. At the row's played times, the output has just what was kept of that remark, in order, with no gap or repeat. The rest of the output is silence, and the output lasts at least as long as the tracks.
 - Only pauses are trimmed from a remark, and a played remark's spoken length is its played, trimmed and lost lengths together.
-- Sound is lost only when the pool is full. The lost rows cover just the lost chunks, once each, with their speakers.
-- A playing remark always has its next chunk.
-- A chunk is speech exactly when its measured power reaches its speaker's threshold and it isn't a leak. It's a leak exactly when another speaker has speech that's louder by `--leak`, taken as a ratio of powers, in that chunk or the 10 before it. Such speech is itself played or listed as lost, and each speaker's total counts just their leaks.
-- A threshold that's given never moves. One on `auto` stays within -45 to -25, and is worked out from just that speaker's own chunks, by the rule above, for each stretch that `Conversation.follow_noise` is given. An empty stretch, or a short one after the first, leaves it as it was.
+- Sound is lost only when the pool is full. The lost rows cover just what was lost, once, with its speaker.
+- A chunk is speech exactly when its measured loudness reaches its speaker's threshold and it isn't a leak.
+- A chunk that reaches its threshold is a leak exactly when another speaker has speech that's at least `--leak` louder, in that chunk or the 10 before it. That speech is itself played or listed as lost, and each speaker's total counts just their leaks.
+- A threshold that's given never moves. One on `auto` stays within -45 to -25, and follows just that speaker's own noise in each stretch, by the rule above. An empty stretch, or a short one after the first, leaves it as it was. Dividing the tracks into stretches is only tested.
 - Lead-ins, tails, pauses and the ends of remarks fall exactly where the options put them, counted in chunks.
-- The pool keeps the number of chunks that it was made with and never holds more, and adding or removing a chunk allocates nothing. The list's rows aren't in the pool, and grow with the conversation.
-- The limit on a pause is the longest pause when nothing waits, never rises with the backlog, and is zero from the catch-up backlog on.
+- The sound that waits for its turn never takes more room than the pool, and the pool never grows. That isn't a limit on all memory. The list grows with the conversation, and every track is read ahead by `--lead-in`, `--tail` and `--max-pause` together, and by ten seconds more with `auto`.
+- The formula for how much of a pause to keep gives the longest pause when nothing waits, never gives more for a larger backlog, and gives nothing from the catch-up backlog on. That pauses are really trimmed by it, so that the output catches up, is only tested.
 
-Outside that path, these are proved too:
+The claims on `Conversation.finish`, in src/conversation.stet, sum most of those up. These are proved too:
 
-- Saving the output, and its labels with `--labels`, is the only change to any file. Each save starts only after each track has been found to be a different file. Without `--force`, it also starts only after the system has reported no file at its path.
-- The labels are saved only after the output has been, and has been found to be a different file. A run with `--labels` doesn't succeed without saving them.
-- Before the labels are turned into text, there's one for each played row, in order, with its speaker, and its played times and lateness to the nearest hundredth of a second. Rounding never makes two overlap, or makes one empty.
-- The check for noise picks out a speaker exactly when one of their played rows was spoken for over 60.00s, after rounding, and finds the longest.
-- Parsing a WAV file's format section can't crash.
+- Saving the output, and its labels with `--labels`, is the only change to any file. Neither is saved unless a check has found that it isn't one of the tracks, and, without `--force`, that no file has its name. Those checks are made when the run starts, so they miss a file that appears later.
+- The labels are saved only after the output has been saved, and a check has found that the two are different files. A run with `--labels` doesn't succeed without saving them.
+- Each played row gives one label, in order, with its speaker, and its played times and lateness to the nearest hundredth of a second. Rounding never makes two overlap, or makes one empty. That the labels' file holds just those is only tested.
+- The check for noise picks out a speaker exactly when one of their played rows was spoken for over 60.00s, after rounding, and finds the longest. That each such speaker gets the warning is only tested.
+- Decoding the part of a WAV header that gives its rate, channels and kind of sample can't crash.
 
 ## What's only tested
 - How much of each pause is kept for its backlog, inside a remark and between two, that a remark waits no longer than that, and who is played first in a tie. These are tested on drawn examples, and on generated conversations in every encoding, at rates where a chunk isn't exactly 10 ms, and with tracks that end at different times.
 - Reading WAV files and splitting their channels, turning the options into chunks, passing the player's chunks to the output file, and printing the list. These are tested by running the command on generated files, and on an hour's call through the built program.
-- Reading `--threshold` and `--leak`, dividing the tracks into stretches, setting each stretch's thresholds before it's heard, the lowest and highest threshold, and printing the lines after the list. These are tested on examples, and by comparing the built program with a slow model on generated lessons. That `auto` streams is tested on a pipe.
+- Reading `--threshold` and `--leak`, giving each speaker their own threshold, dividing the tracks into stretches, setting each stretch's thresholds before it's heard, the lowest and highest threshold, and printing the lines after the list. These are tested on examples, and by comparing the built program with a slow model on generated lessons. That `auto` streams is tested on a pipe.
 - That each speaker is checked for noise, and the warnings' words and order. These are tested on generated lists at any sample rate, and by running the command on a minute of hum.
 - The name and text of the labels' file, that they're made from the list's own rows, and that `--labels` leaves the track, the list and the warnings as they were. These are tested on examples, generated files and an hour's call.
 - That a track is read whole or refused, whatever size its header gives, and that pipes are read as files are.
 - Measuring loudness, and turning decibels into power. All test sound is synthetic, so the defaults haven't been tuned on real voices.
-- Reading `--force` from the command line, which error comes first, and what happens when the output or the labels' file is a link, a folder, a pipe or a device. These are tested on real files.
+- Reading `--force` from the command line, which error comes first, the exit codes, and what happens when the output or the labels' file is a link, a folder, a pipe or a device. These are tested on real files.
 - That the output and the labels are each saved whole or not at all, under simulated crashes, disk faults and a second run.
 - That a run comes to an end. The proofs say what's true of one that does.
 
