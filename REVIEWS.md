@@ -40,3 +40,47 @@ Each of these was seen. They're allowed by the rules, or left open, but could hu
 - Files and pipes that were cut short, joined, nested or empty, or held NaN. One track given twice, and the output fed back in.
 - Signals, a pipe that stalled for 75 s, a track that was truncated or renamed over during a run, and a size limit that stopped the track or just the labels.
 - Remarks of 60.00s and 60.01s, options of 24 hours, 256 channels (1.4 s), 2,000 tracks (0.3 s), and an output of 4.4 GB (10 s).
+
+## 2027-01-08, at 3db9bba
+A second look at the same code, so the bug above is still there. Two small bugs were found, and neither loses sound. This Python makes their tracks:
+
+    import struct
+    def wav(name, *parts, end=b""):  # hundredths of a second of silence, speech, silence
+        samples = b"".join((b"Az" if i % 2 else b"\x80\x80") * 40 * n for i, n in enumerate(parts))
+        open(name, "wb").write(struct.pack("<4sI8sIHHIIHH4sI", b"RIFF", 36 + len(samples),
+            b"WAVEfmt ", 16, 1, 1, 8000, 8000, 1, 8, b"data", len(samples)) + samples + end)
+    wav("ann.wav", 200, 50, 50)
+    wav("bo.wav", 200, 50, 50)
+    wav("bo-later.wav", 201, 50, 49)
+    item = struct.pack("<II", 6, 0) + b"Title\0Lesson"
+    footer = b"APETAGEX" + struct.pack("<IIII", 2000, len(item) + 32, 1, 0) + bytes(8)
+    wav("tagged.wav", 200, 50, 50, end=item + footer)
+
+### Bug: when two people begin together, the silence before them is played twice
+- **Input:** `one-voice ann.wav bo.wav -o out.wav`. Both speak from 2.00 to 2.50, after silence.
+- **Right answer:** Bo plays at 0:02.65-0:03.45, straight after Ann, and is 0.80s late. The only silence before them has already been played in full, before Ann. The spec has pauses shortened to catch up, and NOTES.md has a silence kept, but nothing adds one. With bo-later.wav, which begins 10 ms later, he does play at 0:02.65.
+- **What it did:** it put 0.58s of new silence after Ann, and played Bo at 0:03.23-0:04.03, 1.38s late. With four who begin together, each of the last three gets such a gap.
+- **Note:** `Run.check_gaps`, in src/conversation.tests, expects this gap, and NOTES.md's line on silences can be read to allow it. Nothing says that it's meant. If it is, NOTES.md should.
+
+### Bug: a whole track with an APE tag is refused, if the tag has no header
+- **Input:** `one-voice tagged.wav -o out.wav`. Its tag has just the items and the footer, as APEv2 allows and APEv1 requires. Such files are rare.
+- **Right answer:** exit with 0, and play it as ann.wav is played. NOTES.md says that an APE tag may follow the samples, and the same tag with a header is accepted.
+- **What it did:** it exited with 1, saved nothing, and said `it has more samples than its header says, or a damaged end`. It says the same of 100 zeros and then a line break, though NOTES.md allows both, and each is accepted alone.
+
+### For the owner to decide
+Each of these was seen. The numbers go on from the list above.
+
+10. **With an unknown size in the header, whatever follows the samples is played as sound,** with exit 0 and no warning. A 30 KB tag became a remark of loud noise. When two such stereo recordings with 78-byte headers were joined, the speakers changed places in the second. In 24-bit mono, the second became unbroken noise.
+11. **A click can put an answer before its question.** Ann speaks from 1.2 to 1.7, and Bo answers at 1.9. A 10 ms click at -40 dBFS in Bo's track, at 1.0, has his whole answer played first. Should a remark need more than one chunk of speech to take its turn?
+12. **A stereo recording of one person has every remark played twice,** with no warning, even with `--leak 3`. README.md says to make it mono first, but it's an easy mistake. Should two channels that are the same get a warning?
+13. **Speech can be lost while the pool holds pauses.** Bo said six half-second words, a second apart, under Ann's ten seconds. With `--pool 5s`, 0.96s was lost, with his last word, while 1.15s of his pauses were kept. With `--catch-up 0` nothing was lost, but the warning suggests only a larger pool.
+14. **A label doesn't show that its remark is incomplete.** A remark that lost all its speech, and kept 0.10s of its tail, got an ordinary label over pure silence.
+15. **Short mutes defeat `auto`, with no warning.** A fan at -38 dBFS, with 1.1s of pure silence in every ten, left the threshold at -45. The fan was played as six remarks, each too short for the warning about noise, and the other speaker was 8 to 12 seconds late.
+16. **`--leak` misses the end of an echo that's over 100 ms late,** as one over a delayed connection may be. With an echo 300 ms late and 20 dB down, `--leak 12` played its last 200 ms as the other speaker's remark.
+
+### What else was tried, and held
+- 750 valid files with odd, empty and large sections around the samples, in every encoding and three kinds of format section. Each played as its bare samples do. Those, and 750 with damaged headers, gave the same answer from a file as from a pipe that was fed in uneven pieces, down to a byte. None panicked.
+- 41 odd, wrong or repeated options, and outputs named through a link and `..`, or by a descriptor.
+- Ctrl-C to a whole pipeline, 60 times, and during a run on files, 10 times. The old track and labels were kept each time, and the runs on files left no temporary file. A signal that was ignored at the start, as under `nohup`, stays ignored.
+- A named pipe that was closed and opened again, one pipe given twice, closed standard streams, and 10,240 warnings to a reader that stalled for 12 s.
+- A list of 2.16 million rows, with as many labels (2.7 s, 1.3 GB). Time and memory grew in step with the rows. 256 channels at 768,000 Hz and 32 bits, with `auto` and `--leak`, took 4 s and 1.8 GB for 1.1s of sound.
