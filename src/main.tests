@@ -158,6 +158,49 @@ test "a track with more samples than its header says is refused" with scenarios 
   })
 }
 
+const id3v1 = concat([
+  "TAG",
+  "Lesson".pad_end(30, '\0'),
+  "Ann".pad_end(60, '\0'),
+  "2027".pad_end(34, '\0'),
+  "e",
+])
+
+const id3v2 = "ID3\u{3}\0\0\0\0\0\u{11}TIT2\0\0\0\u{7}\0\0\0Lesson"
+
+fn early_word() -> List<u8> { waves([("n", 20), ("_}", 40), ("n", 40)]) }
+
+fn late_word() -> List<u8> { waves([("n", 40), ("_}", 40), ("n", 20)]) }
+
+test "speech after a tag, or after samples that spell one, is refused" with scenarios {
+  joined = each(
+    concat([early_word(), id3v1, late_word(), id3v1]),
+    concat([early_word(), id3v2, late_word(), id3v2]),
+    concat([early_word(), "TAG", late_word()[wav.header_size..]]),
+  )
+
+  with_tool(() => {
+    write_file("joined.wav", joined)
+    expect run_command("joined.wav -o both.wav")
+      == failed_with("joined.wav: it has more samples than its header says, or a damaged end")
+    expect read_file_bytes("both.wav") is none
+  })
+}
+
+test "tags, zeros and a line break may follow the samples" with scenarios {
+  with_tool(() => {
+    write_file("ann.wav", concat([early_word(), id3v2, "\0".repeat(5), id3v1, "\r\n"]))
+    write_file("bo.wav", concat([late_word(), "\0".repeat(100), "\n"]))
+    stdout = """
+      speaker  spoken           played            late  trimmed
+      ann.wav  0:00.05-0:00.75  0:00.05-0:00.75  0.00s    0.00s
+      bo.wav   0:00.25-0:00.95  0:00.75-0:01.45  0.50s    0.00s
+
+      """
+    expect run_command("ann.wav bo.wav -o both.wav") == CommandResult { stdout }
+  })
+}
+
 test "a track is never overwritten" with scenarios {
   with_tool(() => {
     refusal = run_command(each("ann bo -o ./bo", "ann bo -o ./bo --force"))
