@@ -116,7 +116,9 @@ test "a file with every part of the format is played" with scenarios {
     from_hex("feff 0200 e8030000 70170000 0600 1800 1600 1800 03000000"),
     from_hex("01000000 0000 1000 8000 00aa00389b71"),
     "fact\u{4}\0\0\0\u{2}\0\0\0data\u{c}\0\0\0AAAUUUaaauuu",
-    "LIST\u{10}\0\0\0INFOINAM\u{4}\0\0\0Ann\0TAGOur first call",
+    "LIST\u{10}\0\0\0INFOINAM\u{4}\0\0\0Ann\0",
+    id3v2,
+    id3v1,
   ])
 
   with_tool(() => {

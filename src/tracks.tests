@@ -23,21 +23,66 @@ fn read_channels(file: [u8], most: Size = 1) -> List<List<u8>> {
   found
 }
 
-// What recorders and editors put after the samples. Tags for music players come last of all.
+// What recorders and editors put after the samples.
 table Extra | bytes: Str {
   list      | "LIST\u{4}\0\0\0INFO"
   empty     | "cue \0\0\0\0"
   padded    | "_PMX\u{3}\0\0\0odd\0"
   unpadded  | "id3 \u{3}\0\0\0odd"
+  capitals  | "ID3 \u{2}\0\0\0Az"
   zeros     | "\0\0\0\0\0\0\0\0\0"
 }
 
-table Tag  | bytes: Str {
-  untagged | ""
-  id3v1    | "TAGOur first call"
-  id3v2    | "ID3\u{4}\0\0\0\0\0\u{c}TIT2\0\0\0\u{2}\0\0\u{3}A"
-  ape      | "APETAGEX and its items"
+// Each holds the size of its title, or of its body or each of its values.
+type Tag = id3v1(TitleSize) | id3v2(Id3Version, BodySize) | ape(List<BodySize>)
+type TitleSize = Int where 0 <= it <= 30
+type BodySize = Int where 0 <= it <= 300
+
+table Id3Version | number: u8 | flags: u8 {
+  second         | 2          | 0
+  third          | 3          | 0x80
+  fourth         | 4          | 0
+  with_footer    | 4          | 0x10
 }
+
+fn filler(size: Size) -> Text { "Lesson".repeat(size).first_bytes(size) }
+
+fn Tag.bytes(self) -> List<u8> {
+  match self {
+    :id3v1(size) => concat(["TAG", filler(size).pad_end(124, '\0'), "e"])
+    :id3v2(version, size) => {
+      fields = [version.number, 0, version.flags, 0, 0, u8(size / 128), u8(size % 128)]
+      footer = if version is :with_footer { concat(["3DI", fields]) } else { [] }
+      concat(["ID3", fields, filler(size), footer])
+    }
+    :ape(sizes) => {
+      header = ape_summary(sizes, 2000, flags: 0xa000_0000)
+      concat([header, ape_items(sizes), ape_summary(sizes, 2000, flags: 0x8000_0000)])
+    }
+  }
+}
+
+fn ape_items(sizes: [BodySize]) -> List<u8> {
+  sizes.flat_map(size => concat([u32(size).le_bytes(), "\0\0\0\0Title\0", filler(size)]))
+}
+
+// An APE tag's header and footer differ only in their flags.
+fn ape_summary(sizes: [BodySize], version: u32, flags: u32) -> List<u8> {
+  fields = [version, u32(ape_items(sizes).size + 32), u32(sizes.size), flags, 0, 0]
+  concat(["APETAGEX", fields.flat_map(field => copy field.le_bytes()[..])])
+}
+
+type Part = extra(Extra) | tag(Tag)
+
+fn bytes_of(parts: [Part]) -> List<u8> {
+  parts.flat_map(part => match part {
+    :extra(extra) => copy extra.bytes.bytes
+    :tag(tag) => tag.bytes()
+  })
+}
+
+// Whether these can't be told from zeros and then a few stray bytes.
+fn is_stray(bytes: [u8]) -> Bool { bytes.size - bytes.skip(0, "\0") <= 7 }
 
 type Channels = Int where 1 <= it <= 3
 
@@ -46,8 +91,7 @@ test "a track is read whole or refused, whatever size its header gives" (
   channels: Channels,
   frames: u8,
   is_padded: Bool,
-  extras: List<Extra>,
-  tag: Tag,
+  parts: List<Part>,
   seed: u32,
 ) {
   var rng = random.new(seed)
@@ -62,8 +106,7 @@ test "a track is read whole or refused, whatever size its header gives" (
     wav.header(Format { rate: 1000, encoding }, data.size),
     data,
     List.filled(if is_padded { data.size % 2 } else { 0 }, encoding.silent_byte),
-    extras.map(extra => extra.bytes).join(""),
-    tag.bytes,
+    bytes_of(parts),
   ])
 
   file.store_le16(22, u16(channels))
@@ -78,6 +121,7 @@ test "a track is read whole or refused, whatever size its header gives" (
   }
 
   for size in wrong_sizes {
+    if size < data.size and is_stray(file[wav.header_size + size + size % 2..]) { continue }
     file.store_le32(wav.header_size - 4, u32(size))
     expect read_channels(file) fails Unusable { .. }
   }
@@ -108,4 +152,55 @@ test "samples in a second section, in a joined file or after silence are refused
   for more in [concat(["data\u{4}\0\0\0more"]), one_word, concat(["\0".repeat(100_000), "more"])] {
     expect read_channels(one_word + more) fails Unusable { problem: :overlong, .. }
   }
+}
+
+fn expect_whole(ending: [u8]) {
+  expect read_channels(one_word + ending) == [copy "word".bytes]
+}
+
+fn expect_refused(ending: [u8]) {
+  expect read_channels(one_word + ending) fails Unusable { problem: :overlong, .. }
+}
+
+test "up to 7 stray bytes may follow any sections, zeros and tags" (parts: List<Part>) {
+  for size in 0..=7 { expect_whole(concat([bytes_of(parts), "\n".repeat(size)])) }
+  expect_refused(concat([bytes_of(parts), "x\n\n\n\n\n\n\n"]))
+}
+
+test "more sound is refused, whatever is on each side of it" (
+  before: List<Part>,
+  after: List<Part>,
+) {
+  speech = "Az".repeat(100)
+  for sound in [
+    one_word,
+    concat(["data\u{4}\0\0\0more"]),
+    concat([speech]),
+    concat(["ID3", speech]),
+    concat(["APETAGEX", speech]),
+    concat(["TAG", speech]),
+  ] {
+    expect_refused(concat([bytes_of(before), sound, bytes_of(after)]))
+  }
+}
+
+test "a tag is as long as it says, and is refused if it's cut short" (
+  before: List<Part>,
+  tag: Tag,
+  cut: u16,
+) {
+  bytes = tag.bytes()
+  expect_refused(concat([bytes_of(before), bytes, "\n".repeat(8)]))
+  for size in [bytes.size - 1, cut % bytes.size] {
+    if not is_stray(bytes[..size]) { expect_refused(bytes_of(before) + bytes[..size]) }
+  }
+}
+
+test "what begins with TAG may be a section only if the file's size counts it" {
+  size = each(0, 200)
+  var file = concat([one_word, "TAGS", u32(size).le_bytes(), filler(size)])
+  expect read_channels(file) fails Unusable { problem: :overlong, .. }
+
+  file.store_le32(4, u32(file.size - 8))
+  expect read_channels(file) == [copy "word".bytes]
 }

@@ -52,6 +52,25 @@ def check_sizes():
         assert from_pipe(wav(samples, size)) == whole, f"a placeholder of {size}"
 
 
+def id3v2(size):
+    return b"ID3\4\0\0" + bytes(size >> shift & 127 for shift in [21, 14, 7, 0]) + rng.randbytes(size)
+
+
+def tags():
+    """Returns a tag of each kind. Those with a picture are more than a pipe holds."""
+    return [b"TAG" + rng.randbytes(125), id3v2(9), id3v2(300_000)]
+
+
+def check_tags():
+    track = wav(rng.randbytes(800), 800)
+    whole = from_file(track)
+    damaged = b"one-voice: /dev/stdin: it has more samples than its header says, or a damaged end\n"
+    for tag, read in itertools.product(tags(), [from_file, from_pipe]):
+        assert read(track + tag) == read(track + tag + bytes(100_000) + tag + b"\n") == whole, tag[:20]
+        for ending in [tag[:-1], tag + track + tag, b"Az" + tag]:
+            assert read(track + ending) == (1, b"", damaged, False), ending[:20]
+
+
 def write_in_step(tracks):
     """Opens every pipe, writes a piece to each in turn, and closes none until all are written."""
     pipes = {name: open(name, "wb", buffering=0) for name in tracks}
@@ -82,6 +101,18 @@ def check_one_writer(options):
             os.remove(name)
 
 
+def check_tags_in_step():
+    """The writer can't close the first pipe until the second's tag has been read."""
+    for tag in tags():
+        tracks = {name: wav(rng.randbytes(800), 800) + tag for name in ["ann", "bo"]}
+        for name in tracks:
+            os.mkfifo(name)
+        threading.Thread(target=write_in_step, args=[tracks], daemon=True).start()
+        assert run(list(tracks))[0] == 0, tag[:20]
+        for name in tracks:
+            os.remove(name)
+
+
 def check_auto_streams():
     """With `auto`, most of a ten-minute track has been written out before its pipe is closed."""
     os.mkdir("streamed")
@@ -94,6 +125,8 @@ def check_auto_streams():
 
 
 check_sizes()
+check_tags()
+check_tags_in_step()
 check_one_writer([])
 check_one_writer(["--threshold", "auto,-45,auto", "--leak", "3"])
 check_auto_streams()
