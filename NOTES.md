@@ -16,6 +16,7 @@
 10. With `auto`, a speaker's thresholds depend on their own sound alone, and are never above -25.
 11. With `--labels`, every played remark has exactly one label, which covers just that remark in the output and names its speaker.
 12. The track, the list and the warnings are the same with `--labels` as without it, unless rule 7 refuses the run.
+13. A track is played to its last sample or refused, and a whole track is never refused for a whole tag.
 
 ## Other rules
 - Remarks whose speech begins in the same 10 ms chunk play in the order of the command line, and then of the channels.
@@ -38,7 +39,9 @@
 - The channels of one file are named `call.wav:1`, `call.wav:2` and so on. A file may have up to 256, at 1,000 to 768,000 Hz, so that a damaged header can't ask for all the memory.
 - Shorter tracks are taken to end in silence. The output is a whole number of chunks, and at least as long as the longest track. Options' times are rounded up to whole chunks, and can't be over 24 hours.
 - A track with fewer samples than its header says is refused, unless the size is a placeholder for an unknown one. In a file that's only 0xffffffff, and in a pipe it's any size within 64 KiB of 2 or 4 GiB.
-- A track with more samples than its header says is refused too, and never played with a warning. After the samples it may have only other whole sections, zeros, an ID3 or APE tag, or up to 7 stray bytes.
+- Samples or a section of an odd size may be followed by a byte of padding, which can't be printable ASCII. It isn't one of the 7 stray bytes.
+- Past the size that the header gives for the whole file, what begins like a tag is never taken for a section. A tag that's cut to 7 bytes or fewer counts as stray bytes.
+- An ID3v2 tag has to be of version 2.2, 2.3 or 2.4.
 - If anyone is on `auto`, every track is read 1,000 chunks ahead. That sound isn't waiting for its turn yet, so it takes no room in the pool and adds no lateness.
 - A track may be a pipe, which is read until it's closed. Tracks are read in step, so a program that writes several has to write them in step too.
 - The output has to be a file, with or without `--force`. One of over 4 GiB has an unknown size in its header.

@@ -12,6 +12,11 @@ Build it with `stet release -o out/one-voice`. Then:
 
 The tracks are WAV files that start at the same moment, with the same sample rate and the same kind of sample: 8, 16, 24 or 32-bit integers, or 32-bit floats. Each channel is a speaker, so a call recorded in stereo needs only its one file, and a stereo recording of one person should be made mono first.
 
+A track is played to its last sample, or refused. After the samples that its header counts, it may have whole sections, zeros and whole ID3 or APE tags, in any order, and then up to 7 stray bytes. Anything else is refused, such as a second recording or a tag that's cut short. That check has two limits:
+
+- Uncounted samples that happen to form a whole tag are taken for one, and aren't played. The same goes for those that pass for a section, zeros or the stray bytes. Any 128 bytes that begin with `TAG` are a whole ID3v1 tag.
+- A track whose header gives an unknown size is read to its end, so a tag or a second recording there is played as sound.
+
 If the output names a file that exists, even an empty one or through a link, the run is refused. Add `--force` to replace that file, whole or not at all. An output that's one of the tracks is always refused. It only looks when the run starts, so a file that appears under that name during the run is replaced, even without `--force`. Saving also removes the hidden temporary file that a killed run left for the same output.
 
 Remarks wait in a pool of a fixed size. If it fills, the list says what was lost:
@@ -119,7 +124,7 @@ The claims on `Conversation.finish`, in src/conversation.stet, sum most of those
 - Reading `--threshold` and `--leak`, giving each speaker their own threshold, dividing the tracks into stretches, setting each stretch's thresholds before it's heard, the lowest and highest threshold, and printing the lines after the list. These are tested on examples, and by comparing the built program with a slow model on generated lessons. That `auto` streams is tested on a pipe.
 - That each speaker is checked for noise, and the warnings' words and order. These are tested on generated lists at any sample rate, and by running the command on a minute of hum.
 - The name and text of the labels' file, that they're made from the list's own rows, and that `--labels` leaves the track, the list and the warnings as they were. These are tested on examples, generated files and an hour's call.
-- That a track is read whole or refused, whatever size its header gives, and that pipes are read as files are.
+- That a track is read whole or refused, whatever size its header gives and whatever follows its samples, and that pipes are read as files are.
 - Measuring loudness, and turning decibels into power. All test sound is synthetic, so the defaults haven't been tuned on real voices.
 - Reading `--force` from the command line, which error comes first, the exit codes, and what happens when the output or the labels' file is a link, a folder, a pipe or a device. These are tested on real files.
 - That the output and the labels are each saved whole or not at all, under simulated crashes, disk faults and a second run.

@@ -1,6 +1,7 @@
 // Reads a WAV file or pipe, a chunk at a time.
 
 import io
+import ./ending
 import ./wav { Layout, Problem }
 
 pub data Unusable { name: Text, problem: Problem }
@@ -15,6 +16,7 @@ pub type Recording {
   pub readonly layout: Layout,
   reader: io.Reader,
   bytes_left: Size?,  // This is none if the samples run to the end of the input.
+  riff_end: Size,     // Where the header says that the last section ends.
 }
 
 // Reads as far as the first sample.
@@ -24,6 +26,7 @@ pub fn Recording.new(take reader: io.Reader) -> Recording {
     and reader.buffered().starts_with("RIFF")
     and reader.buffered()[8..].starts_with("WAVE")
   if not is_wav { fail unusable(reader, :not_wav) }
+  riff_end = 8 + Int(reader.buffered().load_le32(4))
   reader.skip(12)
 
   loop {
@@ -35,7 +38,8 @@ pub fn Recording.new(take reader: io.Reader) -> Recording {
       layout = found else fail unusable(reader, :bad_header)
       is_pipe = reader.size() is none
       is_unknown = size == wav.unknown_size or (is_pipe and is_placeholder(size))
-      return Recording { layout, reader, bytes_left: if is_unknown { none } else { size } }
+      bytes_left: Size? = if is_unknown { none } else { size }
+      return Recording { layout, reader, bytes_left, riff_end }
     }
 
     if section.starts_with("fmt ") {
@@ -71,23 +75,7 @@ pub fn Recording.read(edit self, edit chunks: [List<u8>]) {
 // Reads what follows the samples, and fails if that may be more of them. A recorder that's stopped
 // suddenly leaves a size that's too small, and some wrap it at 4 GiB.
 pub fn Recording.check_end(edit self) {
-  while @reader.fill(8) >= 8 {
-    skip_padding(edit @reader)
-    if @reader.fill(8) == 0 or wav.starts_with_tag(@reader.buffered()) { return }
-
-    section = @reader.buffered().slice(0, 8) else fail unusable(@reader, :overlong)
-    if not wav.is_metadata(section[..4]) { fail unusable(@reader, :overlong) }
-    section_end = @reader.position() + 8 + section.load_le32(4)
-    if not @reader.seek(section_end) { fail unusable(@reader, :overlong) }
-  }
-}
-
-// Skips the byte after an odd size, which some programs leave out, and then any zeros.
-fn skip_padding(edit reader: io.Reader) {
-  if reader.position() % 2 == 1 and not wav.is_name_byte(reader.buffered()[0]) { reader.skip(1) }
-  while reader.fill(1) > 0 and reader.buffered()[0] == 0 {
-    reader.skip(reader.buffered().skip(0, "\0"))
-  }
+  if not ending.is_whole(edit @reader, @riff_end) { fail unusable(@reader, :overlong) }
 }
 
 fn split_channels(bytes: [u8], layout: Layout, edit chunks: [List<u8>]) {

@@ -1,6 +1,7 @@
 // All the speakers' tracks, read in step. Each channel of each recording is one speaker.
 
 import io
+import tasks
 import ./recording { Recording }
 import ./sound { Chunks, Format }
 
@@ -57,7 +58,8 @@ fn Tracks.read_chunks(edit self, at: Size) -> Bool {
 
   if chunks.any(chunk => not chunk.is_empty()) { return true }
 
-  // This waits for a pipe to be closed, which its writer may not do until it has written them all.
-  for edit input in @recordings { input.check_end() }
+  // This waits for a pipe to be closed, which its writer may not do until it has written them all,
+  // tags included.
+  tasks.each(edit @recordings, (_, edit input) => input.check_end())
   false
 }

@@ -149,7 +149,11 @@ test "a line break after the samples is ignored" {
 }
 
 test "samples in a second section, in a joined file or after silence are refused" {
-  for more in [concat(["data\u{4}\0\0\0more"]), one_word, concat(["\0".repeat(100_000), "more"])] {
+  for more in [
+    concat(["data\u{4}\0\0\0more"]),
+    one_word,
+    concat(["\0".repeat(100_000), "and more"]),
+  ] {
     expect read_channels(one_word + more) fails Unusable { problem: :overlong, .. }
   }
 }

@@ -82,11 +82,6 @@ pub fn is_metadata(name: [u8]) -> Bool {
   name.all(is_name_byte) and name != "data".bytes and name != "RIFF".bytes
 }
 
-// Programs that tag music add these to the end of any file, outside its sections.
-pub fn starts_with_tag(bytes: [u8]) -> Bool {
-  ["TAG", "ID3", "APETAGEX"].any(mark => bytes.starts_with(mark))
-}
-
 // Returns all that comes before the samples, in a file of one channel.
 pub fn header(format: Format, data_size: Size) -> [u8; header_size] {
   var bytes = [u8(0); header_size]
