@@ -609,6 +609,19 @@ test "a file with the labels' name is replaced only with --labels and --force" w
   })
 }
 
+test "a refusal names both the old track and the notes that --force would replace" with scenarios {
+  with_tool(() => {
+    write_file("ann.wav", early_word())
+    write_file("lesson.wav", late_word())
+    write_file("lesson.txt", "My notes\n")
+    advice = "choose another --out, or add --force to replace them (see --help)"
+    stderr = "one-voice: lesson.wav and lesson.txt already exist, so {advice}\n"
+    expect run_command("ann.wav -o lesson.wav --labels") == CommandResult { exit_code: 2, stderr }
+    expect run_command("ann.wav -o lesson.wav") == refused_to_replace("lesson.wav")
+    expect read_file_bytes("lesson.wav") == late_word() and read_file("lesson.txt") == "My notes\n"
+  })
+}
+
 test "a track is never overwritten by the labels" with scenarios {
   with_tool(() => {
     write_file("cy.txt", track("AB"))
