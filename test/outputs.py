@@ -174,6 +174,23 @@ def check_labels():
     assert run_with_labels(longest, {}, []) == (1, message, {longest: TRACK})
 
 
+def check_advice():
+    """Follows each refusal's advice, which has to name just the files that are then replaced."""
+    targets = ["to-ann", "bo", "also-bo", "empty", "to-link", "new", "folder", "pipe"]
+    for out, labels, flags in itertools.product(targets, [*targets, "out.txt"], [[], ["--labels"]]):
+        links = {"out.wav": out, "out.txt": labels}
+        arguments = ["ann", "-o", "out.wav", *flags]
+        refusal, _ = run_fully(arguments, links)
+        if "--force" not in refusal.stderr:
+            continue
+
+        _, changes = run_fully([*arguments, "--force"], links)
+        replaced = changes.keys() & TAKEN.values()
+        named = {TAKEN[target] for name, target in links.items() if name in refusal.stderr}
+        is_hopeless = out in UNUSABLE or (flags and labels in NAMES_OF_ANN)
+        assert replaced == (set() if is_hopeless else named), (links, flags, refusal.stderr)
+
+
 def check_redirections():
     Path("ann").write_bytes(TRACK)
     for redirection, kept in [
@@ -184,7 +201,13 @@ def check_redirections():
         assert subprocess.run(command, shell=True, timeout=30).returncode == 1
         assert Path("out.txt").read_text() == kept and Path("out.wav").read_bytes() == TRACK
 
+        # Since --force leaves that file alone, a refusal doesn't name it.
+        command = command.replace(" --force", "")
+        assert subprocess.run(command, shell=True, timeout=30).returncode == 2
+        assert Path("out.txt").read_text().startswith("one-voice: out.wav already exists, so")
+
 
 check_outputs()
 check_labels()
+check_advice()
 check_redirections()
