@@ -1,7 +1,7 @@
 # Notes
 
 ## Open questions
-- Should a labels' file that exists stop the whole run? Rule 7 keeps it from being replaced without `--force`. For now the run is refused before anything is saved, as it is for an output that exists. It could instead save the track and fail just the labels.
+None.
 
 ## Rules that must always hold
 1. I never hear two people at once, and nobody's remark is interrupted by another.
@@ -17,6 +17,7 @@
 11. With `--labels`, every played remark has exactly one label, which covers just that remark in the output and names its speaker.
 12. The track, the list and the warnings are the same with `--labels` as without it, unless rule 7 refuses the run.
 13. A track is played to its last sample or refused, and a whole track is never refused for a whole tag.
+14. A refusal that suggests `--force` names every file that it would replace.
 
 ## Other rules
 - Remarks whose speech begins in the same 10 ms chunk play in the order of the command line, and then of the channels.
@@ -46,6 +47,7 @@
 - A track may be a pipe, which is read until it's closed. Tracks are read in step, so a program that writes several has to write them in step too.
 - The output has to be a file, with or without `--force`. One of over 4 GiB has an unknown size in its header.
 - An output that's one of the tracks is reported first, then one that exists, then the same two for the labels' file, then a track that can't be opened, and then a wrong count of thresholds.
+- The refusal of an output that exists names the labels' file too, unless `--force` would leave that alone because it's a track, isn't a file, can't be looked up, or is where the list or the warnings go. Two names that lead to one file are both given.
 - An output that's a link is followed, and the link stays. One that leads to nothing needs no `--force`.
 - If standard output is redirected to a file, `-o /dev/stdout` is a link to a file that exists. With `--force` it's refused as a device.
 - A run that's killed outright or runs out of memory leaves a hidden temporary file beside the output, until the next run that starts to save that output. That file is the program's own, so rule 7 doesn't cover it, even if it's read through a link or standard input. A track with such a name is refused, so that it isn't removed.

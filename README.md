@@ -63,7 +63,7 @@ To find a remark in an audio editor, add `--labels`, and import the text file th
 
 Each played row has a line, with its start and end in seconds, and its speaker, between tabs. The file has the output's name with `.txt` in place of a final `.wav`, or else added, so `take.2` gives `take.2.txt`.
 
-As with the output, the run is refused if that file exists and there's no `--force`, or if it's one of the tracks. If the track can't be saved, no labels are. If only the labels fail, you still get the track, the list and the warnings, and then an error that names their file.
+As with the output, the whole run is refused if that file exists and there's no `--force`, or if it's one of the tracks. If `--force` would replace both the output and that file, the refusal names both. If the track can't be saved, no labels are. If only the labels fail, you still get the track, the list and the warnings, and then an error that names their file.
 
 ## Noise and leaks
 If a microphone picks up a fan, or the other speaker, try this:
@@ -126,7 +126,7 @@ The claims on `Conversation.finish`, in src/conversation.stet, sum most of those
 - The name and text of the labels' file, that they're made from the list's own rows, and that `--labels` leaves the track, the list and the warnings as they were. These are tested on examples, generated files and an hour's call.
 - That a track is read whole or refused, whatever size its header gives and whatever follows its samples, and that pipes are read as files are.
 - Measuring loudness, and turning decibels into power. All test sound is synthetic, so the defaults haven't been tuned on real voices.
-- Reading `--force` from the command line, which error comes first, the exit codes, and what happens when the output or the labels' file is a link, a folder, a pipe or a device. These are tested on real files.
+- Reading `--force` from the command line, which error comes first, that a refusal names all that `--force` would replace, the exit codes, and what happens when the output or the labels' file is a link, a folder, a pipe or a device. These are tested on real files.
 - That the output and the labels are each saved whole or not at all, under simulated crashes, disk faults and a second run.
 - That a run comes to an end. The proofs say what's true of one that does.
 

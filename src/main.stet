@@ -64,6 +64,7 @@ fn Options.settings(self, speakers: Size, format: Format) -> Settings {
 
 data OutputIsInput {}
 data OutputExists { name: Text }
+data BothExist { out: Text, labels: Text }
 data LabelsAreInput { name: Text }
 data LabelsNotSaved { name: Text, problem: Text }
 data TemporaryTrack { name: Text }
@@ -110,13 +111,17 @@ fn run(options: Options) {
   }
 
   // A folder, a pipe or a device is left for the save to refuse, since --force wouldn't help.
+  labels_path = output.labels_path(options.out.setting())
   if not options.force and io.stat(options.out.path())?.kind == :file {
+    if options.labels and would_force_replace(labels_path, options) {
+      fail BothExist { out: options.out.text(), labels: labels_path.display() }
+    }
+
     fail OutputExists { name: options.out.text() }
   }
 
   // A problem that's only with the labels is reported once everything else is done.
   var labels_problem: Text? = none
-  labels_path = output.labels_path(options.out.setting())
   if options.labels {
     check_labels_path(labels_path, options) catch io.Error(e) { labels_problem = "{e.reason}" }
   }
@@ -161,13 +166,28 @@ fn check_labels_path(path: Path, options: Options) {
   }
 }
 
+// Whether the labels' file exists, and only the lack of --force keeps it from being replaced.
+fn would_force_replace(path: Path, options: Options) -> Bool {
+  check_labels_path(path, options) catch failure {
+    return failure is OutputExists(_) and redirection_to(path) is none
+  }
+
+  false
+}
+
 // Saves them, or returns what else of this run's they would replace. The track has to be saved by
 // now, since until then a link between its name and theirs may lead to nothing.
 fn try_to_save_labels(path: Path, labels: Str, out: Path) -> Text? {
   if io.is_same_file(path, out) { return "it's the same file as --out" }
+  if redirection_to(path) is some(problem) { return problem }
+  output.save_labels(path, labels)
+  none
+}
+
+// Says what this run prints to that file, if anything.
+fn redirection_to(path: Path) -> Text? {
   if io.is_same_file(path, "/dev/stdout") { return "it's where the list goes" }
   if io.is_same_file(path, "/dev/stderr") { return "it's where the warnings go" }
-  output.save_labels(path, labels)
   none
 }
 
@@ -215,6 +235,11 @@ fn already_exists(name: Str) -> LogLine {
   "{shown} already exists, so choose another --out, or add --force to replace it"
 }
 
+fn both_exist(both: BothExist) -> LogLine {
+  (out, labels) = (system.unquoted_line(both.out), system.unquoted_line(both.labels))
+  "{out} and {labels} already exist, so choose another --out, or add --force to replace them"
+}
+
 fn labels_are_input(name: Str) -> LogLine {
   "the labels' file {system.unquoted_line(name)} is one of the tracks, so choose another --out"
 }
@@ -229,6 +254,7 @@ fn run_command_line() -> u8 {
     return match failure {
       OutputIsInput(_) => cli.report(cli.invalid(program, "--out is one of the tracks"))
       OutputExists(e) => cli.report(cli.invalid(program, already_exists(e.name)))
+      BothExist(e) => cli.report(cli.invalid(program, both_exist(e)))
       LabelsAreInput(e) => cli.report(cli.invalid(program, labels_are_input(e.name)))
       WrongCount(e) => cli.report(cli.invalid(program, wrong_count(e.speakers)))
       LabelsNotSaved(e) => report_error("{e.name}: {e.problem}")
