@@ -313,6 +313,40 @@ fn waves(parts: [(Str, Int)]) -> List<u8> {
   concat([wav.header(Format { rate: 1100, encoding: :unsigned8 }, samples.size), samples])
 }
 
+test "Bo follows Ann directly when they begin together" with scenarios {
+  with_tool(() => {
+    for name in ["ann.wav", "bo.wav"] {
+      write_file(name, waves([("n", 200), ("_}", 50), ("n", 54)]))
+    }
+
+    stdout = """
+      speaker  spoken           played            late  trimmed
+      ann.wav  0:01.85-0:02.65  0:01.85-0:02.65  0.00s    0.00s
+      bo.wav   0:01.85-0:02.65  0:02.65-0:03.45  0.80s    0.00s
+
+      """
+    expect run_command("ann.wav bo.wav -o both.wav") == CommandResult { stdout }
+  })
+}
+
+test "when three begin together behind a backlog, only the first has a gap" with scenarios {
+  with_tool(() => {
+    write_file("ann.wav", waves([("n", 20), ("_}", 80), ("n", 160), ("_}", 30), ("n", 40)]))
+    write_file("bo.wav", waves([("n", 30), ("_}", 80), ("n", 150), ("_}", 40), ("n", 30)]))
+    write_file("cy.wav", waves([("n", 260), ("_}", 20), ("n", 50)]))
+    stdout = """
+      speaker  spoken           played            late  trimmed
+      ann.wav  0:00.05-0:01.15  0:00.05-0:01.15  0.00s    0.00s
+      bo.wav   0:00.15-0:01.25  0:01.15-0:02.25  1.00s    0.00s
+      ann.wav  0:02.45-0:03.05  0:02.80-0:03.40  0.35s    0.00s
+      bo.wav   0:02.45-0:03.15  0:03.40-0:04.10  0.95s    0.00s
+      cy.wav   0:02.45-0:02.95  0:04.10-0:04.60  1.65s    0.00s
+
+      """
+    expect run_command("ann.wav bo.wav cy.wav -o both.wav") == CommandResult { stdout }
+  })
+}
+
 test "a quiet speaker and one with a fan each have their own threshold" with scenarios {
   // The silence that extends a short track isn't taken for its noise.
   (thresholds, last_noise, summary) =
