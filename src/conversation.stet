@@ -247,6 +247,7 @@ pub fn Conversation.summaries(self) -> List<Summary> {
 // Plays all that's left, once every track has ended.
 pub fn Conversation.finish<E>(take self, write: fn([u8]) fails E) -> Outcome fails E {
   claim if succeeds { player.take_turns(result.played) }
+  claim if succeeds { player.keep_silences_once(result.played) }
   claim if succeeds { history.is_faithful(result, @format.encoding.silent_byte) }
   claim if succeeds {
     result.tracks.size == @detectors.size and every speaker, each in @detectors {

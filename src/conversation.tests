@@ -202,23 +202,27 @@ fn Run.check_pauses(self) {
   }
 }
 
+fn Run.is_talking(self, speaker: Int, time: Int) -> Bool {
+  @must_be_kept(speaker, time) or @pauses(speaker).any(pause => covers(pause, time))
+}
+
 fn Run.is_in_a_remark(self, time: Int) -> Bool {
-  any speaker in 0..@tracks.size {
-    @must_be_kept(speaker, time) or @pauses(speaker).any(pause => covers(pause, time))
-  }
+  any speaker in 0..@tracks.size { @is_talking(speaker, time) }
 }
 
 // A remark starts as soon as the silence that came before it has been kept, up to the same limit.
+// Of those that begin together only the first has a silence before it, even if that one is lost.
 fn Run.check_gaps(self) {
   for index, remark in @outcome.played {
     free_from = if index == 0 { 0 } else { @outcome.played[index - 1].played.to }
     var quiet_from = remark.spoken.from
     while quiet_from > 0 and not @is_in_a_remark(quiet_from - 1) { quiet_from -= 1 }
+    is_first = every other in 0..remark.speaker { not @is_talking(other, remark.spoken.from) }
 
     for at in max(free_from, remark.spoken.from)..=remark.played.from {
       backlog = @output[at..].count(entry => entry is some(origin) and origin.time <= at)
       gap = at + 1 - free_from
-      waits = gap <= remark.spoken.from - quiet_from and @is_within_limit(gap, backlog)
+      waits = is_first and gap <= remark.spoken.from - quiet_from and @is_within_limit(gap, backlog)
       expect waits == (at < remark.played.from)
     }
   }

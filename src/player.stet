@@ -110,6 +110,36 @@ pub type Player {
     }
   }
 
+  // No silence is kept twice. One that's before a remark came after all the earlier ones had ended.
+  claim keep_silences_once(@played)
+  claim every i in 0..@queue.size {
+    spec quiet_from = @queue[i].spoken.from - @queue[i].silence_before
+    if @queue[i].silence_before > 0 {
+      (every done in @played { done.spoken.to <= quiet_from }) and every j in 0..i {
+        not @open.has(@retired + j) and @queue[j].spoken.to <= quiet_from
+      }
+    }
+  }
+
+  claim @heard_until <= @now and every done in @played { done.spoken.to <= @heard_until }
+  claim every i in 0..@queue.size {
+    @open.has(@retired + i) or @queue[i].spoken.to <= @heard_until
+  }
+
+  // The gap since the last turn is no longer than the next remark's silence.
+  claim if @played.last() is some(last) {
+    spec gap = (@playing_since else @now) - last.played.to
+    if @queue.size == 0 {
+      @heard_until <= last.played.to
+    } else if @playing_since is none
+        and @queue[0].chain.size == 0
+        and @queue[0].spoken.from < @now {
+      gap == 0
+    } else {
+      gap <= @queue[0].silence_before
+    }
+  }
+
   // What became of each chunk.
   claim @tracks.size == @is_talking.size
   claim every track in @tracks {
@@ -164,7 +194,9 @@ pub type Player {
 pub spec fn Player.is_ready(self) -> Bool {
   @pool.used < @pool.capacity
     and (every track in @tracks { track.size == @now })
-    and every i in 0..@queue.size { @queue[i].spoken.from < @now }
+    and every i in 0..@queue.size {
+      @queue[i].spoken.from < @now and @queue[i].spoken.to <= @heard_until
+    }
 }
 
 // Whether `after` is `before` with one more piece, which is what was heard.
@@ -178,6 +210,15 @@ pub spec fn take_turns(remarks: [Played]) -> Bool {
     remark.spoken.from <= remark.played.from <= remark.played.to and every j in 0..i {
       remarks[j].played.to <= remark.played.from and remarks[j].spoken.from <= remark.spoken.from
     }
+  }
+}
+
+// A gap between two turns is no longer than the silence between the later remark and all those that
+// were played before it. So no two gaps stand for the same silence.
+pub spec fn keep_silences_once(remarks: [Played]) -> Bool {
+  every i in 1..remarks.size {
+    spec gap = remarks[i].played.from - remarks[i - 1].played.to
+    gap == 0 or every j in 0..i { remarks[j].spoken.to + gap <= remarks[i].spoken.from }
   }
 }
 
@@ -257,7 +298,7 @@ pub fn Player.finish(take self) -> Outcome {
   require @backlog() == 0
   proved require @is_ready()
 
-  claim take_turns(result.played)
+  claim take_turns(result.played) and keep_silences_once(result.played)
   claim result.tracks.size == @tracks.size
   claim every speaker, track in @tracks { adds(track, result.tracks[speaker], nothing) }
   claim result.output == @output and history.is_faithful(result, @silent_byte)
