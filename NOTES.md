@@ -18,13 +18,14 @@ None.
 12. The track, the list and the warnings are the same with `--labels` as without it, unless rule 7 refuses the run.
 13. A track is played to its last sample or refused, and a whole track is never refused for a whole tag.
 14. A refusal that suggests `--force` names every file that it would replace.
+15. A silence in which nobody spoke is never kept more than once.
 
 ## Other rules
 - Remarks whose speech begins in the same 10 ms chunk play in the order of the command line, and then of the channels.
 - A remark keeps its turn through its own pauses. While it plays as it's spoken they can't be trimmed, since there's nothing to skip ahead to.
 - A full pool keeps what's waiting, and loses the newest sound, from the remarks that began last.
 - A pause is trimmed by the backlog at the time it's spoken, and no further once it's waiting. Its limit falls in a straight line from `--max-pause` to nothing, at `--catch-up` or at a full pool if that comes first.
-- A silence in which nobody spoke is kept before a late remark, up to the same limit. The `trimmed` column counts only pauses inside a remark.
+- A silence in which nobody spoke is kept before a late remark, up to the same limit. Of remarks that begin in the same chunk, only the first in order can have it, even if that one is lost, and the others get no gap. The `trimmed` column counts only pauses inside a remark.
 - Between remarks the output is pure silence, without the tracks' background noise.
 - Listed times include the lead-in and the tail, and `late` is how late the remark started. A remark that's lost entirely has only `lost` rows.
 - Silence is sound below its speaker's threshold, or a leak. Any other chunk is speech, even a click. A constant offset in the samples doesn't count as loudness.

@@ -100,6 +100,7 @@ These hold for any number of speakers, any sound and any options. They cover the
 
 - All speech, with its lead-in and tail, is played byte for byte during its own remark's turn, or else is listed as lost.
 - Remarks never overlap, are played in the order that their lead-ins began, and are never played before they were spoken.
+- No silence is kept twice. A gap between two played remarks is never longer than the time between the later one and any earlier played one, as they were spoken. So remarks that began together follow each other directly.
 - Each played row is one whole remark, and no remark has two. At the row's played times, the output has just what was kept of that remark, in order, with no gap or repeat. The rest of the output is silence, and the output lasts at least as long as the tracks.
 - Only pauses are trimmed from a remark, and a played remark's spoken length is its played, trimmed and lost lengths together.
 - Sound is lost only when the pool is full. The lost rows cover just what was lost, once, with its speaker.
@@ -119,7 +120,7 @@ The claims on `Conversation.finish`, in src/conversation.stet, sum most of those
 - Decoding the part of a WAV header that gives its rate, channels and kind of sample can't crash.
 
 ## What's only tested
-- How much of each pause is kept for its backlog, inside a remark and between two, that a remark waits no longer than that, and who is played first in a tie. These are tested on drawn examples, and on generated conversations in every encoding, at rates where a chunk isn't exactly 10 ms, and with tracks that end at different times.
+- How much of each pause is kept for its backlog, inside a remark and between two, that a remark waits no longer than that, that a remark which was lost entirely isn't taken for a silence, and who is played first in a tie. These are tested on drawn examples, and on generated conversations in every encoding, at rates where a chunk isn't exactly 10 ms, and with tracks that end at different times.
 - Reading WAV files and splitting their channels, turning the options into chunks, passing the player's chunks to the output file, and printing the list. These are tested by running the command on generated files, and on an hour's call through the built program.
 - Reading `--threshold` and `--leak`, giving each speaker their own threshold, dividing the tracks into stretches, setting each stretch's thresholds before it's heard, the lowest and highest threshold, and printing the lines after the list. These are tested on examples, and by comparing the built program with a slow model on generated lessons. That `auto` streams is tested on a pipe.
 - That each speaker is checked for noise, and the warnings' words and order. These are tested on generated lists at any sample rate, and by running the command on a minute of hum.

@@ -399,6 +399,8 @@ fn Player.begin_remark(edit self, speaker: Size) {
 
   claim @is_talking == (old @is_talking).with_item_at(speaker, true)
 
+  // Of those who begin in the same tick, only the first has a silence before them.
+  silence_before = if @open.is_empty() { @now - @heard_until } else { 0 }
   @is_talking[speaker] = true
   number = @retired + @queue.size
   @open.push(number)
@@ -406,7 +408,7 @@ fn Player.begin_remark(edit self, speaker: Size) {
     speaker,
     spoken: Stretch { from: @now, to: @now },
     chain: Chain(id: number),
-    silence_before: @now - @heard_until,
+    silence_before,
   })
 }
 
