@@ -1,0 +1,28 @@
+#!/usr/bin/env python3
+"""Checks that options of any length play a short track, through the built program."""
+import os
+import struct
+import subprocess
+from pathlib import Path
+
+HEADING = "speaker  spoken           played            late  trimmed\n"
+
+
+def run(samples, rate, options):
+    """Plays a track of floats, and returns the list and the output."""
+    layout = struct.pack("<IHHIIHH", 16, 3, 1, rate, rate * 4, 4, 32)
+    body = b"WAVEfmt " + layout + b"data" + struct.pack("<I", len(samples)) + samples
+    Path("ann.wav").write_bytes(b"RIFF" + struct.pack("<I", len(body)) + body)
+    command = [os.environ["PROGRAM"], "ann.wav", "-o", "both.wav", "--force", *options]
+    done = subprocess.run(command, capture_output=True, text=True, timeout=60)
+    assert (done.returncode, done.stderr) == (0, ""), (rate, options, done.returncode, done.stderr)
+    assert sorted(os.listdir()) == ["ann.wav", "both.wav"], (rate, options)
+    return done.stdout, Path("both.wav").read_bytes()
+
+
+def check_largest_pool():
+    listing, _ = run(b"AAAAzzzz" * 8, 200_000, ["--pool", "24h"])
+    assert listing == HEADING + "ann.wav  0:00.00-0:00.01  0:00.00-0:00.01  0.00s    0.00s\n"
+
+
+check_largest_pool()
