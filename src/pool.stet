@@ -1,6 +1,9 @@
 // A fixed pool of equal chunks of sound, from which any number of first-in, first-out chains are
 // made. All of its memory is allocated at the start, and each operation takes constant time.
 
+// Since a pool is allocated before any sound is read, an option mustn't be free to choose its size.
+pub const max_bytes = 1 << 31
+
 // A queue of chunks in a pool. It can't be copied, since the copy's chunks would be freed twice.
 // `first` and `last` mean nothing while it's empty.
 pub unique type Chain {
@@ -30,7 +33,7 @@ pub type Pool {
   free: ProofOnly<List<Size>>,
   owners: ProofOnly<List<Size?>>,  // For each slot, the id of the chain that it's in.
 }
-  claim @used <= @capacity
+  claim @used <= @capacity and @bytes.size <= max_bytes
   claim @bytes.size == @capacity * @chunk_bytes and @next.size == @capacity
   claim @owners.size == @capacity and @free.size == @capacity - @used
   claim if @free.size > 0 { @free[0] == @first_free }
@@ -67,6 +70,8 @@ pub spec fn Pool.holds(self, chain: Chain) -> Bool {
 }
 
 pub fn Pool.new(capacity: Size, chunk_bytes: Size) -> Pool {
+  proved require capacity * chunk_bytes <= max_bytes
+
   claim result.capacity == capacity and result.chunk_bytes == chunk_bytes and result.used == 0
 
   Pool {

@@ -25,4 +25,16 @@ def check_largest_pool():
     assert listing == HEADING + "ann.wav  0:00.00-0:00.01  0:00.00-0:00.01  0.00s    0.00s\n"
 
 
+def check_longest_times():
+    """A track that's all speech is played as it is, whatever the options."""
+    names = ["--pool", "--lead-in", "--tail", "--max-pause", "--catch-up"]
+    longest = [[name, "24h"] for name in names]
+    for rate in [1000, 96_000, 768_000]:
+        second = struct.pack("<ff", 0.5, -0.5) * (rate // 2)
+        usual = run(second, rate, [])
+        for options in [*longest, sum(longest, [])]:
+            assert run(second, rate, options) == usual, (rate, options)
+
+
 check_largest_pool()
+check_longest_times()
