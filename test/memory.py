@@ -6,11 +6,12 @@ import subprocess
 from pathlib import Path
 
 HEADING = "speaker  spoken           played            late  trimmed\n"
+INTEGERS, FLOATS = 1, 3
 
 
-def run(samples, rate, options):
-    """Plays a track of floats, and returns the list and the output."""
-    layout = struct.pack("<IHHIIHH", 16, 3, 1, rate, rate * 4, 4, 32)
+def run(samples, encoding, rate, options):
+    """Plays a track of 32-bit samples, and returns the list and the output."""
+    layout = struct.pack("<IHHIIHH", 16, encoding, 1, rate, rate * 4, 4, 32)
     body = b"WAVEfmt " + layout + b"data" + struct.pack("<I", len(samples)) + samples
     Path("ann.wav").write_bytes(b"RIFF" + struct.pack("<I", len(body)) + body)
     command = [os.environ["PROGRAM"], "ann.wav", "-o", "both.wav", "--force", *options]
@@ -21,7 +22,7 @@ def run(samples, rate, options):
 
 
 def check_largest_pool():
-    listing, _ = run(b"AAAAzzzz" * 8, 200_000, ["--pool", "24h"])
+    listing, _ = run(b"AAAAzzzz" * 8, INTEGERS, 200_000, ["--pool", "24h"])
     assert listing == HEADING + "ann.wav  0:00.00-0:00.01  0:00.00-0:00.01  0.00s    0.00s\n"
 
 
@@ -31,9 +32,9 @@ def check_longest_times():
     longest = [[name, "24h"] for name in names]
     for rate in [1000, 96_000, 768_000]:
         second = struct.pack("<ff", 0.5, -0.5) * (rate // 2)
-        usual = run(second, rate, [])
+        usual = run(second, FLOATS, rate, [])
         for options in [*longest, sum(longest, [])]:
-            assert run(second, rate, options) == usual, (rate, options)
+            assert run(second, FLOATS, rate, options) == usual, (rate, options)
 
 
 check_largest_pool()
