@@ -99,7 +99,7 @@ pub fn Conversation.new(speakers: Size, format: Format, settings: Settings) -> C
     thresholds: settings.thresholds.map(Threshold.new),
     leaks: LeakFinder(speakers, settings.leak),
     verdicts: List.filled(speakers, Verdict.quiet),
-    detectors: List.filled_by(speakers, _ => Detector(settings.timing, silence.size)),
+    detectors: List.filled_by(speakers, _ => Detector(settings.timing)),
     heard: List.filled(speakers, Heard { label: :idle, chunk: silence }),
     player: Player(speakers, pool, pace, format.encoding.silent_byte),
     scratch: silence,

@@ -5,8 +5,6 @@
 //
 //   idle | lead-in, speech, tail, pause, lead-in, speech, tail | idle
 
-import ./pool { Chain, Pool }
-
 // These count chunks.
 pub data Timing {
   lead_in: Size,    // Kept before speech, so that a soft first syllable survives.
@@ -76,8 +74,7 @@ pub proof fn later_sound_changes_no_label(
 
 pub type Detector {
   pub readonly timing: Timing,
-  pool: Pool,
-  delayed: Chain,
+  delayed: Deque<List<u8>>,  // This grows as sound comes, since the timing may reach for days.
   is_speech: Deque<Bool>,  // For each delayed chunk, oldest first.
   silent_ahead: Size,  // How many of those come before the first that's speech.
   since_speech: Size?,  // The distance back from the oldest to the last speech that has left.
@@ -85,12 +82,12 @@ pub type Detector {
 }
   claim @silent_ahead <= @is_speech.size and every i in 0..@silent_ahead { not @is_speech[i] }
   claim if @silent_ahead < @is_speech.size { @is_speech[@silent_ahead] }
-  claim @is_speech.size == @delayed.size and @pool.capacity == @timing.reach() + 1
-  claim @pool.holds(@delayed) and @pool.used == @delayed.size and @delayed.size <= @track.size
+  claim @is_speech.size == @delayed.size
+  claim @delayed.size <= @timing.reach() + 1 and @delayed.size <= @track.size
 
   // The delay line has the end of the track, and `since_speech` sums up the rest.
   claim every time in @popped()..@track.size {
-    @delayed.chunks[time - @popped()] == @track[time].chunk
+    @delayed[time - @popped()] == @track[time].chunk
       and @is_speech[time - @popped()] == @track[time].is_speech
   }
   claim if @since_speech is some(since) {
@@ -103,24 +100,17 @@ pub type Detector {
 // How many chunks have left, which is the time of the oldest one that hasn't.
 pub spec fn Detector.popped(self) -> Int { @track.size - @delayed.size }
 
-pub fn Detector.new(timing: Timing, chunk_bytes: Size) -> Detector {
+pub fn Detector.new(timing: Timing) -> Detector {
   claim result.timing == timing and result.track == []
 
-  Detector {
-    timing,
-    pool: Pool(timing.reach() + 1, chunk_bytes),
-    delayed: Chain(id: 0),
-    is_speech: Deque(),
-    silent_ahead: 0,
-    since_speech: none,
-  }
+  Detector { timing, delayed: Deque(), is_speech: Deque(), silent_ahead: 0, since_speech: none }
 }
 
 // A full detector has seen far enough ahead to label its oldest chunk.
 pub fn Detector.is_full(self) -> Bool {
   claim result == (@track.size > @popped() + @timing.reach())
 
-  @delayed.size == @pool.capacity
+  @delayed.size > @timing.reach()
 }
 
 pub fn Detector.is_empty(self) -> Bool { @delayed.size == 0 }
@@ -130,7 +120,7 @@ pub fn Detector.push(edit self, chunk: [u8], is_speech: Bool) {
 
   claim @track == old @track + [Sound { chunk, is_speech }] and @popped() == old @popped()
 
-  if not @pool.push(edit @delayed, chunk) { panic("a full detector is popped before it's pushed") }
+  @delayed.push_back(chunk)
   if not is_speech and @silent_ahead == @is_speech.size { @silent_ahead += 1 }
   @is_speech.push_back(is_speech)
   @track = proof_only(@track + [Sound { chunk, is_speech }])
@@ -156,7 +146,8 @@ pub fn Detector.pop(edit self, edit out: [u8]) -> Label {
     if time - earlier <= @timing.tail and @track[earlier].is_speech { result is not :pause | :idle }
   }
 
-  @pool.pop(edit @delayed, edit out)
+  oldest = @delayed.pop_front() else panic("it isn't empty")
+  out.copy_from(oldest)
   until_speech: Size? = if @silent_ahead < @is_speech.size { @silent_ahead } else { none }
   is_speech = @is_speech.pop_front() else panic("each delayed chunk has a flag")
   prove every i in 0..@is_speech.size { @is_speech[i] == (old self).is_speech[i + 1] }

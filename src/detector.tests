@@ -1,6 +1,6 @@
 // Labels a track, and checks that its chunks come out as they went in.
 fn labels(timing: Timing, track: [Bool]) -> List<Label> {
-  var detector = Detector(timing, 4), found = List<Label>(), out = [u8(0); 4], pushed = 0
+  var detector = Detector(timing), found = List<Label>(), out = [u8(0); 4], pushed = 0
   while found.size < track.size {
     while pushed < track.size and not detector.is_full() {
       detector.push(u32(pushed).le_bytes(), track[pushed])
