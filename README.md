@@ -44,9 +44,9 @@ A track whose background noise reaches the threshold is one long remark, and eve
 | `--tail` | 150ms | How much is always kept after speech. |
 | `--max-pause` | 700ms | The longest pause inside a remark, from a tail to the next lead-in. So by default, over a second of silence ends a remark. |
 | `--catch-up` | 5s | The backlog at which pauses are trimmed to nothing. |
-| `--pool` | 60s | How much sound can wait, for all speakers together. |
+| `--pool` | 60s | How much sound can wait, for all speakers together. The pool is this long, or the most whole chunks that fit in 2 GiB, whichever is less. That's about 6 hours at 48 kHz and 16 bits, or 93 minutes of 96 kHz floats. |
 
-It exits with 0 if the track, the list and any labels were written, even if sound was lost, with 1 if something couldn't be read or written, and with 2 for a wrong command line, which includes an output or a labels' file that's refused because it exists or is a track. It exits with 102 if the options need more memory than there is. If the list goes to a pipe that's closed, the track and any labels are still saved, and it exits with 1, or with 141 if that happens partway through the list.
+It exits with 0 if the track, the list and any labels were written, even if sound was lost, with 1 if something couldn't be read or written, and with 2 for a wrong command line, which includes an output or a labels' file that's refused because it exists or is a track. It exits with 102 if there isn't enough memory for the pool and the sound that's read ahead. If the list goes to a pipe that's closed, the track and any labels are still saved, and it exits with 1, or with 141 if that happens partway through the list.
 
 ## Labels
 To find a remark in an audio editor, add `--labels`, and import the text file that's saved beside the output:
@@ -108,7 +108,8 @@ These hold for any number of speakers, any sound and any options. They cover the
 - A chunk that reaches its threshold is a leak exactly when another speaker has speech that's at least `--leak` louder, in that chunk or the 10 before it. That speech is itself played or listed as lost, and each speaker's total counts just their leaks.
 - A threshold that's given never moves. One on `auto` stays within -45 to -25, and follows just that speaker's own noise in each stretch, by the rule above. An empty stretch, or a short one after the first, leaves it as it was. Dividing the tracks into stretches is only tested.
 - Lead-ins, tails, pauses and the ends of remarks fall exactly where the options put them, counted in chunks.
-- The sound that waits for its turn never takes more room than the pool, and the pool never grows. That isn't a limit on all memory. The list grows with the conversation, and every track is read ahead by `--lead-in`, `--tail` and `--max-pause` together, and by ten seconds more with `auto`.
+- The sound that waits for its turn never takes more room than the pool, and the pool never grows. That isn't a limit on all memory. The list grows with the conversation, and every track is read ahead by `--lead-in`, `--tail` and `--max-pause` together, or to its end, and by ten seconds more with `auto`.
+- The pool is what `--pool` comes to in chunks, or the most whole chunks that fit in 2 GiB, whichever is less.
 - The formula for how much of a pause to keep gives the longest pause when nothing waits, never gives more for a larger backlog, and gives nothing from the catch-up backlog on. That pauses are really trimmed by it, so that the output catches up, is only tested.
 
 The claims on `Conversation.finish`, in src/conversation.stet, sum most of those up. These are proved too:

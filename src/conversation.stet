@@ -83,7 +83,7 @@ pub fn Conversation.new(speakers: Size, format: Format, settings: Settings) -> C
   require speakers > 0, settings.thresholds.size == speakers
 
   claim result.is_listening() and result.detectors.size == speakers
-  claim result.player.capacity() == settings.pool_chunks and result.format == format
+  claim result.format == format
   claim every speaker, choice in settings.thresholds {
     identical(result.thresholds[speaker], Threshold(choice))
   }
@@ -91,8 +91,15 @@ pub fn Conversation.new(speakers: Size, format: Format, settings: Settings) -> C
   claim identical(result.leaks.ratio, LeakFinder(speakers, settings.leak).ratio)
   claim every each in result.detectors { each.track == [] and each.timing == settings.timing }
 
+  // The pool fits in 2 GiB, and is smaller than was asked only if one more chunk wouldn't fit.
+  spec limit = 2 * 1024 * 1024 * 1024
+  claim result.player.capacity() <= settings.pool_chunks
+    and result.player.capacity() * format.chunk_bytes() <= limit
+  claim result.player.capacity() == settings.pool_chunks
+    or (result.player.capacity() + 1) * format.chunk_bytes() > limit
+
   silence = List.filled(format.chunk_bytes(), format.encoding.silent_byte)
-  pool = Pool(settings.pool_chunks, silence.size)
+  waiting = Pool(min(settings.pool_chunks, pool.max_bytes / silence.size), silence.size)
   pace = Pace { max_pause: settings.timing.max_pause, catch_up: settings.catch_up }
   Conversation {
     format,
@@ -101,7 +108,7 @@ pub fn Conversation.new(speakers: Size, format: Format, settings: Settings) -> C
     verdicts: List.filled(speakers, Verdict.quiet),
     detectors: List.filled_by(speakers, _ => Detector(settings.timing)),
     heard: List.filled(speakers, Heard { label: :idle, chunk: silence }),
-    player: Player(speakers, pool, pace, format.encoding.silent_byte),
+    player: Player(speakers, waiting, pace, format.encoding.silent_byte),
     scratch: silence,
   }
 }

@@ -39,7 +39,7 @@ data Options {
   tail: Span = 150ms,          // how much to keep after speech
   max_pause: Span = 700ms,     // more silence between a tail and a lead-in ends a remark
   catch_up: Span = 5s,         // the backlog at which pauses are trimmed to nothing
-  pool: Span = 60s,            // how much sound can wait
+  pool: Span = 60s,            // how much sound can wait, up to 2 GiB
 } where pool > 0s, "--pool must be more than 0s"
 
 type Files = List<cli.File> where it.size > 0
