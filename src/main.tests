@@ -203,6 +203,23 @@ test "tags, zeros and a line break may follow the samples" with scenarios {
   })
 }
 
+test "a track with an APE tag that has no header plays as it does without it" with scenarios {
+  item = "\u{6}\0\0\0\0\0\0\0Title\0Lesson"
+  version: u32 = each(1000, 2000)
+  footer = concat(["APETAGEX", version.le_bytes(), "\u{34}\0\0\0\u{1}", "\0".repeat(15)])
+  with_tool(() => {
+    write_file("tagged.wav", early_word())
+    plain = run_command("tagged.wav -o plain.wav")
+    write_file("tagged.wav", concat([early_word(), item, footer]))
+    expect run_command("tagged.wav -o out.wav") == plain and plain.exit_code == 0
+    expect read_file_bytes("out.wav") == read_file_bytes("plain.wav")
+
+    write_file("tagged.wav", concat([early_word(), "_}", item, footer]))
+    expect run_command("tagged.wav -o new.wav")
+      == failed_with("tagged.wav: it has more samples than its header says, or a damaged end")
+  })
+}
+
 test "a track is never overwritten" with scenarios {
   with_tool(() => {
     refusal = run_command(each("ann bo -o ./bo", "ann bo -o ./bo --force"))
