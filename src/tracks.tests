@@ -34,7 +34,8 @@ table Extra | bytes: Str {
 }
 
 // Each holds the size of its title, or of its body or each of its values.
-type Tag = id3v1(TitleSize) | id3v2(Id3Version, BodySize) | ape(List<BodySize>)
+type Tag = id3v1(TitleSize) | id3v2(Id3Version, BodySize) | ape(ApeForm, List<BodySize>)
+type ApeForm = first_version | footer_only | header_only | header_and_footer
 type TitleSize = Int where 0 <= it <= 30
 type BodySize = Int where 0 <= it <= 300
 
@@ -55,7 +56,14 @@ fn Tag.bytes(self) -> List<u8> {
       footer = if version is :with_footer { concat(["3DI", fields]) } else { [] }
       concat(["ID3", fields, filler(size), footer])
     }
-    :ape(sizes) => {
+    :ape(:first_version, sizes) => ape_items(sizes) + ape_summary(sizes, 1000, flags: 0)
+    :ape(:footer_only, sizes) => ape_items(sizes) + ape_summary(sizes, 2000, flags: 0)
+    :ape(:header_only, sizes) => {
+      var header = ape_summary(sizes, 2000, flags: 0xe000_0000)
+      header.store_le32(12, u32(ape_items(sizes).size))
+      header + ape_items(sizes)
+    }
+    :ape(:header_and_footer, sizes) => {
       header = ape_summary(sizes, 2000, flags: 0xa000_0000)
       concat([header, ape_items(sizes), ape_summary(sizes, 2000, flags: 0x8000_0000)])
     }
@@ -63,7 +71,7 @@ fn Tag.bytes(self) -> List<u8> {
 }
 
 fn ape_items(sizes: [BodySize]) -> List<u8> {
-  sizes.flat_map(size => concat([u32(size).le_bytes(), "\0\0\0\0Title\0", filler(size)]))
+  sizes.flat_map(size => concat([u32(size).le_bytes(), "\0\0\0\0Comment\0", filler(size)]))
 }
 
 // An APE tag's header and footer differ only in their flags.
@@ -196,7 +204,9 @@ test "a tag is as long as it says, and is refused if it's cut short" (
   bytes = tag.bytes()
   expect_refused(concat([bytes_of(before), bytes, "\n".repeat(8)]))
   for size in [bytes.size - 1, cut % bytes.size] {
-    if not is_stray(bytes[..size]) { expect_refused(bytes_of(before) + bytes[..size]) }
+    padding =
+      Int(size > 0 and before.last() == :extra(:unpadded) and not wav.is_name_byte(bytes[0]))
+    if not is_stray(bytes[padding..size]) { expect_refused(bytes_of(before) + bytes[..size]) }
   }
 }
 
@@ -207,4 +217,23 @@ test "what begins with TAG may be a section only if the file's size counts it" {
 
   file.store_le32(4, u32(file.size - 8))
   expect read_channels(file) == [copy "word".bytes]
+}
+
+test "an APE item may begin with what looks like zeros or padding, and have the longest key" {
+  before = each("", "\0", "\0".repeat(5000), Extra.unpadded.bytes)
+  size = each(0, 1, 256, 65_536)
+  item = concat([u32(size).le_bytes(), "\0\0\0\0", filler(each(2, 4, 255)), "\0", filler(size)])
+  var footer = ape_summary([], 2000, flags: 0)
+  footer.store_le32(12, u32(item.size + 32))
+  expect_whole(concat([before, item, footer]))
+}
+
+test "an APE footer has to give the size of just its own items" (sizes: List<BodySize>, more: u8) {
+  tag = Tag.ape(:footer_only, sizes).bytes()
+  for size in [tag.size - 1, tag.size + 1 + Int(more)] {
+    var wrong = concat([filler(1 + Int(more)), tag])
+    wrong.store_le32(wrong.size - 20, u32(size))
+    expect_refused(wrong)
+    expect_refused(wrong[wrong.size - tag.size..])
+  }
 }

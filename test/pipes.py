@@ -56,9 +56,15 @@ def id3v2(size):
     return b"ID3\4\0\0" + bytes(size >> shift & 127 for shift in [21, 14, 7, 0]) + rng.randbytes(size)
 
 
+def ape_without_header(version, size):
+    item = struct.pack("<II", size, 0) + b"Cover\0" + rng.randbytes(size)
+    return item + b"APETAGEX" + struct.pack("<IIII8x", version, len(item) + 32, 1, 0)
+
+
 def tags():
     """Returns a tag of each kind. Those with a picture are more than a pipe holds."""
-    return [b"TAG" + rng.randbytes(125), id3v2(9), id3v2(300_000)]
+    apes = [ape_without_header(1000, 6), ape_without_header(2000, 300_000)]
+    return [b"TAG" + rng.randbytes(125), id3v2(9), id3v2(300_000), *apes]
 
 
 def check_tags():
