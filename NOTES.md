@@ -44,7 +44,7 @@ None.
 - A track with fewer samples than its header says is refused, unless the size is a placeholder for an unknown one. In a file that's only 0xffffffff, and in a pipe it's any size within 64 KiB of 2 or 4 GiB.
 - Samples or a section of an odd size may be followed by a byte of padding, which can't be printable ASCII. It isn't one of the 7 stray bytes.
 - Past the size that the header gives for the whole file, what begins like a tag is never taken for a section. A tag that's cut to 7 bytes or fewer counts as stray bytes.
-- An ID3v2 tag has to be of version 2.2, 2.3 or 2.4.
+- An ID3v2 tag has to be of version 2.2, 2.3 or 2.4. An APE tag with no header has to be well-formed items, and then a footer that gives their size.
 - If anyone is on `auto`, every track is read 1,000 chunks ahead. That sound isn't waiting for its turn yet, so it takes no room in the pool and adds no lateness.
 - A track may be a pipe, which is read until it's closed. Tracks are read in step, so a program that writes several has to write them in step too.
 - The output has to be a file, with or without `--force`. One of over 4 GiB has an unknown size in its header.

@@ -12,7 +12,7 @@ Build it with `stet release -o out/one-voice`. Then:
 
 The tracks are WAV files that start at the same moment, with the same sample rate and the same kind of sample: 8, 16, 24 or 32-bit integers, or 32-bit floats. Each channel is a speaker, so a call recorded in stereo needs only its one file, and a stereo recording of one person should be made mono first.
 
-A track is played to its last sample, or refused. After the samples that its header counts, it may have whole sections, zeros and whole ID3 or APE tags, in any order, and then up to 7 stray bytes. Anything else is refused, such as a second recording or a tag that's cut short. That check has two limits:
+A track is played to its last sample, or refused. After the samples that its header counts, it may have whole sections, zeros and whole ID3v1, ID3v2 or APE tags, in any order, and then up to 7 stray bytes. An APE tag needs no header. Anything else is refused, such as a second recording or a tag that's cut short. That check has two limits:
 
 - Uncounted samples that happen to form a whole tag are taken for one, and aren't played. The same goes for those that pass for a section, zeros or the stray bytes. Any 128 bytes that begin with `TAG` are a whole ID3v1 tag.
 - A track whose header gives an unknown size is read to its end, so a tag or a second recording there is played as sound.

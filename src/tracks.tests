@@ -231,7 +231,8 @@ test "an APE item may begin with what looks like zeros or padding, and have the 
 test "an APE footer has to give the size of just its own items" (sizes: List<BodySize>, more: u8) {
   tag = Tag.ape(:footer_only, sizes).bytes()
   for size in [tag.size - 1, tag.size + 1 + Int(more)] {
-    var wrong = concat([filler(1 + Int(more)), tag])
+    // Samples that were letters could form a whole section with the tag.
+    var wrong = concat([List.filled(1 + Int(more), u8(128)), tag])
     wrong.store_le32(wrong.size - 20, u32(size))
     expect_refused(wrong)
     expect_refused(wrong[wrong.size - tag.size..])
