@@ -65,6 +65,16 @@ Each played row has a line, with its start and end in seconds, and its speaker, 
 
 As with the output, the whole run is refused if that file exists and there's no `--force`, or if it's one of the tracks. If `--force` would replace both the output and that file, the refusal names both. If the track can't be saved, no labels are. If only the labels fail, you still get the track, the list and the warnings, and then an error that names their file.
 
+## Which files it may change
+The limits in package.stet allow the program to change, and so to read, any file that you can. They can't be narrowed while `--labels` works in any folder. A limit can name `--out` itself, but not a file beside it or the folder that it's in. A pattern such as `*.txt` covers only one depth of folders, and doesn't let a link be followed.
+
+So nothing stops a wrong write as the program runs. Your other files are protected by checks on its code, and a release isn't built unless they pass:
+
+- The limits let only src/output.stet change files.
+- It's proved that the only changes are saving `--out` and, with `--labels`, the labels' file, and that each is checked first, as "What's proved" says.
+
+Those rely on Stet's library to save just the file that it's given, by way of a hidden temporary one. How the labels' name is made is only tested, and test/outputs.py checks that no other file in the folder changes.
+
 ## Noise and leaks
 If a microphone picks up a fan, or the other speaker, try this:
 

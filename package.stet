@@ -6,3 +6,4 @@ limits src/main.stet
   // The labels go beside --out, in any folder, and no narrower limit can name such a file. The
   // claims in src/main.stet say which files are changed.
   may edit anything
+  only src/output may use files except files.read
