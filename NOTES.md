@@ -46,7 +46,8 @@ None.
 - Past the size that the header gives for the whole file, what begins like a tag is never taken for a section. A tag that's cut to 7 bytes or fewer counts as stray bytes.
 - An ID3v2 tag has to be of version 2.2, 2.3 or 2.4. An APE tag with no header has to be well-formed items, and then a footer that gives their size.
 - If anyone is on `auto`, every track is read 1,000 chunks ahead. That sound isn't waiting for its turn yet, so it takes no room in the pool and adds no lateness.
-- A track may be a pipe, which is read until it's closed. Tracks are read in step, so a program that writes several has to write them in step too.
+- A track may be a pipe, which is read until it's closed. Tracks are read in step, so a program that writes several has to write them in step too. What follows a track's samples is read only once every track's samples have ended.
+- Of several tracks with damaged ends, the first is named. If any track is a pipe, it's the first that's found.
 - The output has to be a file, with or without `--force`. One of over 4 GiB has an unknown size in its header.
 - An output that's one of the tracks is reported first, then one that exists, then the same two for the labels' file, then a track that can't be opened, and then a wrong count of thresholds.
 - The refusal of an output that exists names the labels' file too, unless `--force` would leave that alone because it's a track, isn't a file, can't be looked up, or is where the list or the warnings go. Two names that lead to one file are both given.

@@ -54,6 +54,8 @@ pub fn Recording.new(take reader: io.Reader) -> Recording {
   }
 }
 
+pub fn Recording.is_pipe(self) -> Bool { @reader.size() is none }
+
 // Replaces each of `chunks` with the next chunk of its channel. They're short or empty at the end,
 // where bytes that don't make a whole frame are taken for padding.
 pub fn Recording.read(edit self, edit chunks: [List<u8>]) {

@@ -59,7 +59,8 @@ fn Tracks.read_chunks(edit self, at: Size) -> Bool {
   if chunks.any(chunk => not chunk.is_empty()) { return true }
 
   // This waits for a pipe to be closed, which its writer may not do until it has written them all,
-  // tags included.
-  tasks.each(edit @recordings, (_, edit input) => input.check_end())
+  // tags included. Files take turns, so that it's always the first damaged one that's named.
+  max_tasks = if @recordings.any(input => input.is_pipe()) { @recordings.size } else { 1 }
+  tasks.each(edit @recordings, max_tasks: max_tasks, (_, edit input) => input.check_end())
   false
 }
