@@ -1,7 +1,7 @@
 # Notes
 
 ## Open questions
-None.
+- Should the warning about lost sound still suggest a larger `--pool` once the pool is at its limit of 2 GiB? For now it does, though a larger one can't help.
 
 ## Rules that must always hold
 1. I never hear two people at once, and nobody's remark is interrupted by another.
@@ -24,7 +24,7 @@ None.
 - Remarks whose speech begins in the same 10 ms chunk play in the order of the command line, and then of the channels.
 - A remark keeps its turn through its own pauses. While it plays as it's spoken they can't be trimmed, since there's nothing to skip ahead to.
 - A full pool keeps what's waiting, and loses the newest sound, from the remarks that began last.
-- A `--pool` that's over 2 GiB is cut down without a warning, and the warning about lost sound still suggests a larger one.
+- A `--pool` that's over 2 GiB is cut down without a warning.
 - A pause is trimmed by the backlog at the time it's spoken, and no further once it's waiting. Its limit falls in a straight line from `--max-pause` to nothing, at `--catch-up` or at a full pool if that comes first.
 - A silence in which nobody spoke is kept before a late remark, up to the same limit. Of remarks that begin in the same chunk, only the first in order can have it, even if that one is lost, and the others get no gap. The `trimmed` column counts only pauses inside a remark.
 - Between remarks the output is pure silence, without the tracks' background noise.

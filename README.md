@@ -110,7 +110,7 @@ These hold for any number of speakers, any sound and any options. They cover the
 
 - All speech, with its lead-in and tail, is played byte for byte during its own remark's turn, or else is listed as lost.
 - Remarks never overlap, are played in the order that their lead-ins began, and are never played before they were spoken.
-- No silence is kept twice. A gap between two played remarks is never longer than the time between the later one and any earlier played one, as they were spoken. So remarks that began together follow each other directly.
+- No silence is kept twice. If there's a gap between a remark's turn and the one before, every remark played earlier had ended at least that long before it began, as they were spoken. So remarks that began together follow each other directly.
 - Each played row is one whole remark, and no remark has two. At the row's played times, the output has just what was kept of that remark, in order, with no gap or repeat. The rest of the output is silence, and the output lasts at least as long as the tracks.
 - Only pauses are trimmed from a remark, and a played remark's spoken length is its played, trimmed and lost lengths together.
 - Sound is lost only when the pool is full. The lost rows cover just what was lost, once, with its speaker.
@@ -119,7 +119,7 @@ These hold for any number of speakers, any sound and any options. They cover the
 - A threshold that's given never moves. One on `auto` stays within -45 to -25, and follows just that speaker's own noise in each stretch, by the rule above. An empty stretch, or a short one after the first, leaves it as it was. Dividing the tracks into stretches is only tested.
 - Lead-ins, tails, pauses and the ends of remarks fall exactly where the options put them, counted in chunks.
 - The sound that waits for its turn never takes more room than the pool, and the pool never grows. That isn't a limit on all memory. The list grows with the conversation, and every track is read ahead by `--lead-in`, `--tail` and `--max-pause` together, or to its end, and by ten seconds more with `auto`.
-- The pool is what `--pool` comes to in chunks, or the most whole chunks that fit in 2 GiB, whichever is less.
+- The pool has the number of chunks that was asked for, or the most whole chunks that fit in 2 GiB, whichever is less.
 - The formula for how much of a pause to keep gives the longest pause when nothing waits, never gives more for a larger backlog, and gives nothing from the catch-up backlog on. That pauses are really trimmed by it, so that the output catches up, is only tested.
 
 The claims on `Conversation.finish`, in src/conversation.stet, sum most of those up. These are proved too:

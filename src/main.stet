@@ -110,8 +110,9 @@ fn run(options: Options) {
     if io.is_same_file(file.path(), options.out.path()) { fail OutputIsInput {} }
   }
 
-  // A folder, a pipe or a device is left for the save to refuse, since --force wouldn't help.
   labels_path = output.labels_path(options.out.setting())
+
+  // A folder, a pipe or a device is left for the save to refuse, since --force wouldn't help.
   if not options.force and io.stat(options.out.path())?.kind == :file {
     if options.labels and would_force_replace(labels_path, options) {
       fail BothExist { out: options.out.text(), labels: labels_path.display() }
