@@ -1,8 +1,5 @@
 # Notes
 
-## Open questions
-- Should the warning about lost sound still suggest a larger `--pool` once the pool is at its limit of 2 GiB? For now it does, though a larger one can't help.
-
 ## Rules that must always hold
 1. I never hear two people at once, and nobody's remark is interrupted by another.
 2. Remarks play in the order they began.

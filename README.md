@@ -29,6 +29,8 @@ Remarks wait in a pool of a fixed size. If it fills, the list says what was lost
     ann.wav  0:09.35-0:11.15  0:09.35-0:11.15  0.00s    0.00s
     one-voice: bo.wav: 0.83s was lost, so try a larger --pool
 
+At the pool's limit of 2 GiB, that warning still suggests a larger `--pool`, which can't help.
+
 A remark has a played row if any of it was played, even just its tail, and `late` counts from its start as it was spoken, even if that start was lost. Its `lost` rows say what's missing.
 
 A track whose background noise reaches the threshold is one long remark, and everyone else waits for it. So each speaker with a played remark of over a minute gets a warning, before any about the pool:
