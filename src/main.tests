@@ -6,27 +6,10 @@ import server/scenarios {
   start_command, write_file,
 }
 import ./player { Stretch }
-import ./samples { from_hex }
+import ./samples { early_word, from_hex, late_word, track, wav_file, waves }
 import ./sound { Encoding }
 import ./threshold { Choice }
 import ./wav
-
-// Each character is a tenth of a second. A letter is loud, and has its own samples. A dot is a
-// murmur at -48 dB, and a space is pure silence.
-fn track(drawing: Str) -> List<u8> {
-  var samples = List<u8>()
-  for symbol in drawing.bytes {
-    other: u8 = match symbol {
-      ' ' => 128
-      '.' => 127
-      else => symbol
-    }
-
-    for _ in 0..50 { samples.extend([128, other]) }
-  }
-
-  concat([wav.header(Format { rate: 1000, encoding: :unsigned8 }, samples.size), samples])
-}
 
 // Runs a test's commands on a machine where Bo talks over Ann.
 fn with_tool(scene: fn()) {
@@ -170,10 +153,6 @@ const id3v1 = concat([
 
 const id3v2 = "ID3\u{3}\0\0\0\0\0\u{11}TIT2\0\0\0\u{7}\0\0\0Lesson"
 
-fn early_word() -> List<u8> { waves([("n", 20), ("_}", 40), ("n", 40)]) }
-
-fn late_word() -> List<u8> { waves([("n", 40), ("_}", 40), ("n", 20)]) }
-
 test "speech after a tag, or after samples that spell one, is refused" with scenarios {
   joined = each(
     concat([early_word(), id3v1, late_word(), id3v1]),
@@ -241,18 +220,10 @@ test "forgetting the output's name doesn't destroy the first recording" with sce
   })
 }
 
-// A track with a constant offset, in which a wave sounds for one stretch. Times are in hundredths
-// of a second.
-fn tone_track(wave: Str, from: Size, to: Size, length: Size) -> List<u8> {
-  tone = wave.repeat(11 * (to - from) / wave.size)
-  samples = concat(["n".repeat(11 * from), tone, "n".repeat(11 * (length - from) - tone.size)])
-  concat([wav.header(Format { rate: 1100, encoding: :unsigned8 }, samples.size), samples])
-}
-
 test "an earlier output is replaced only with --force" with scenarios {
   with_tool(() => {
-    write_file("ann.wav", tone_track("bz", from: 50, to: 170, length: 240))
-    write_file("bo.wav", tone_track("fv", from: 100, to: 160, length: 240))
+    write_file("ann.wav", waves([("n", 50), ("bz", 120), ("n", 70)]))
+    write_file("bo.wav", waves([("n", 100), ("fv", 60), ("n", 80)]))
     expect run_command("-o ann.wav bo.wav") == refused_to_replace("ann.wav")
 
     first = """
@@ -282,8 +253,8 @@ test "an earlier output is replaced only with --force" with scenarios {
 
 fn with_hum(scene: fn()) {
   with_tool(() => {
-    write_file("ann.wav", tone_track("bz", from: 50, to: 170, length: 240))
-    write_file("hum.wav", tone_track("mo", from: 20, to: 5991, length: 6052))
+    write_file("ann.wav", waves([("n", 50), ("bz", 120), ("n", 70)]))
+    write_file("hum.wav", waves([("n", 20), ("mo", 5971), ("n", 61)]))
     scene()
   })
 }
@@ -317,17 +288,6 @@ test "a remark of exactly a minute gets no warning" with scenarios {
       """
     expect run_command("ann.wav hum.wav -o again.wav --tail 140ms") == CommandResult { stdout }
   })
-}
-
-// A track with a constant offset, made of waves that each last some hundredths of a second. "n" is
-// silence, and "mo" is at -42 dBFS, "lp" -36, "jr" -30, "is" -28, "fv" -24, "dx" -22 and "^~" -18.
-fn waves(parts: [(Str, Int)]) -> List<u8> {
-  var samples = List<u8>()
-  for (wave, hundredths) in parts {
-    for _ in 0..11 * hundredths { samples.push(wave[samples.size % wave.size]) }
-  }
-
-  concat([wav.header(Format { rate: 1100, encoding: :unsigned8 }, samples.size), samples])
 }
 
 test "Bo follows Ann directly when they begin together" with scenarios {
@@ -760,18 +720,6 @@ fn noise_bursts(edit rng: random.Rng, encoding: Encoding, samples: Size) -> List
       encoding.silent_byte
     })
   })
-}
-
-fn wav_file(format: Format, channels: [List<List<u8>>]) -> List<u8> {
-  var frames = List<u8>()
-  for at in 0..channels[0].size {
-    for channel in channels { frames.extend(channel[at]) }
-  }
-
-  var header = wav.header(format, frames.size)
-  header.store_le16(22, u16(channels.size))
-  header.store_le16(32, u16(channels.size * format.encoding.sample_bytes))
-  concat([header, frames, List.filled(frames.size % 2, format.encoding.silent_byte)])
 }
 
 fn play_in_memory(

@@ -1,4 +1,5 @@
 import system { FakeDisk, FakeStdin }
+import ./samples { wav_header }
 import ./sound { Format }
 
 with Fs, Disk, FileInfo, FileControl = FakeDisk.new(), Stdin = FakeStdin.new("")
@@ -7,15 +8,13 @@ fn section(name: Str, body: [u8]) -> List<u8> {
   concat([name, u32(body.size).le_bytes(), body, "\0".repeat(body.size % 2)])
 }
 
+fn riff(sections: [u8]) -> List<u8> { section("RIFF", concat(["WAVE", sections])) }
+
 // A chunk has ten samples of two bytes.
 fn format_section(channels: u16) -> List<u8> {
-  var body = copy wav.header(Format { rate: 1000, encoding: :signed16 }, 0)[20..36]
-  body.store_le16(2, channels)
-  body.store_le16(12, channels * 2)
-  section("fmt ", body)
+  header = wav_header(Format { rate: 1000, encoding: :signed16 }, channels, 0)
+  copy header[riff("").size..header.size - section("data", "").size]
 }
-
-fn riff(sections: [u8]) -> List<u8> { section("RIFF", concat(["WAVE", sections])) }
 
 // Returns the chunks in the order that they're read.
 fn chunks_of(file: [u8]) -> List<Text> {

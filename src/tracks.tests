@@ -2,7 +2,7 @@ import io
 import random
 import system { FakeDisk, FakeStdin }
 import ./recording { Unusable }
-import ./samples { sample }
+import ./samples { sample, wav_header }
 import ./sound { Encoding }
 import ./wav
 
@@ -111,14 +111,12 @@ test "a track is read whole or refused, whatever size its header gives" (
   }
 
   var file = concat([
-    wav.header(Format { rate: 1000, encoding }, data.size),
+    wav_header(Format { rate: 1000, encoding }, channels, data.size),
     data,
     List.filled(if is_padded { data.size % 2 } else { 0 }, encoding.silent_byte),
     bytes_of(parts),
   ])
 
-  file.store_le16(22, u16(channels))
-  file.store_le16(32, u16(channels * encoding.sample_bytes))
   expect read_channels(file) == voices
   expect read_channels(file, most: 7) == voices
 
