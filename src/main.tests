@@ -1,4 +1,5 @@
-// These tests run the real main on a simulated machine.
+// Runs the real main on a simulated machine. The tests in src/command/, which has a file for each
+// subject, share these helpers.
 
 import random
 import server/scenarios {
@@ -6,13 +7,12 @@ import server/scenarios {
   start_command, write_file,
 }
 import ./player { Stretch }
-import ./samples { early_word, from_hex, late_word, track, wav_file, waves }
+import ./samples { early_word, late_word, track, wav_file, waves }
 import ./sound { Encoding }
 import ./threshold { Choice }
-import ./wav
 
 // Runs a test's commands on a machine where Bo talks over Ann.
-fn with_tool(scene: fn()) {
+pub fn with_tool(scene: fn()) {
   scenarios.run(main, autostart: false, () => {
     write_file("ann", track("..ABCDEFGH......"))
     write_file("bo", track("....UV....WX"))
@@ -20,64 +20,7 @@ fn with_tool(scene: fn()) {
   })
 }
 
-const both = "ann bo -o out --lead-in 100ms --tail 100ms"
-
-test "Bo waits for Ann, and his pause is trimmed" with scenarios {
-  with_tool(() => {
-    stdout = """
-      speaker  spoken           played            late  trimmed
-      ann      0:00.10-0:01.10  0:00.10-0:01.10  0.00s    0.00s
-      bo       0:00.30-0:01.30  0:01.10-0:01.90  0.80s    0.20s
-
-      """
-    expect run_command("{both} --catch-up 300ms") == CommandResult { stdout }
-    expect read_file_bytes("out") == track(" .ABCDEFGH..UV..WX ")
-  })
-}
-
-test "each option changes what's kept" with scenarios {
-  (options, expected) = each(
-    ("--lead-in 200ms --tail 0s", " ..A...B  "),
-    ("--lead-in 0s --tail 100ms", "   A...B. "),
-    ("--lead-in 0s --tail 0s --max-pause 290ms", "   A   B  "),
-    ("--lead-in 0s --tail 0s --threshold -50", "...A...B.."),
-  )
-
-  with_tool(() => {
-    write_file("cy", track("...A...B.."))
-    expect run_command("cy -o out {options}").exit_code == 0
-    expect read_file_bytes("out") == track(expected)
-  })
-}
-
-test "when the pool fills, the lost stretch and its speaker are listed" with scenarios {
-  with_tool(() => {
-    stdout = """
-      speaker  spoken           played            late  trimmed
-      ann      0:00.10-0:01.10  0:00.10-0:01.10  0.00s    0.00s
-      bo       0:00.30-0:01.30  0:01.10-0:01.50  0.80s    0.20s
-      bo       0:00.50-0:00.70  lost
-      bo       0:00.90-0:01.10  lost
-
-      """
-    stderr = "one-voice: bo: 0.40s was lost, so try a larger --pool\n"
-    expect run_command("{both} --pool 210ms") == CommandResult { stdout, stderr }
-    expect read_file_bytes("out") == track(" .ABCDEFGH..UX  ")
-  })
-}
-
-test "a remark that lost all but its tail has a played row, late from its start" with scenarios {
-  with_tool(() => {
-    write_file("bo", track(".........UV..."))
-    expect run_command("{both} --pool 10ms").stdout == """
-      speaker  spoken           played            late  trimmed
-      ann      0:00.10-0:01.10  0:00.10-0:01.10  0.00s    0.00s
-      bo       0:00.80-0:01.20  0:01.10-0:01.20  0.30s    0.00s
-      bo       0:00.80-0:01.10  lost
-
-      """
-  })
-}
+pub const both = "ann bo -o out --lead-in 100ms --tail 100ms"
 
 test "a track that's too quiet, or empty, gets a warning" with scenarios {
   drawing = each("...", "")
@@ -92,111 +35,8 @@ test "a track that's too quiet, or empty, gets a warning" with scenarios {
   })
 }
 
-// A thorough run also damages this file, to look for panics.
-test "a file with every part of the format is played" with scenarios {
-  call = concat([
-    "RIFF\u{76}\0\0\0WAVEJUNK\u{1}\0\0\0\0\0fmt \u{28}\0\0\0",
-    from_hex("feff 0200 e8030000 70170000 0600 1800 1600 1800 03000000"),
-    from_hex("01000000 0000 1000 8000 00aa00389b71"),
-    "fact\u{4}\0\0\0\u{2}\0\0\0data\u{c}\0\0\0AAAUUUaaauuu",
-    "LIST\u{10}\0\0\0INFOINAM\u{4}\0\0\0Ann\0",
-    id3v2,
-    id3v1,
-  ])
-
-  with_tool(() => {
-    write_file("call", call)
-    expect run_command("call -o out").exit_code == 0
-    header = wav.header(Format { rate: 1000, encoding: :signed24 }, 60)
-    rest = "\0".repeat(24)
-    expect read_file_bytes("out") == concat([header, "AAAaaa", rest, "UUUuuu", rest])
-  })
-}
-
-fn failed_with(message: Str) -> CommandResult {
+pub fn failed_with(message: Str) -> CommandResult {
   CommandResult { exit_code: 1, stderr: "one-voice: {message}\n" }
-}
-
-test "a track that can't be used is named, and the old output is kept" with scenarios {
-  with_tool(() => {
-    write_file("out", track("Z"))
-    write_file("text", "This is not a sound.")
-    write_file("short", track("ABC")[..300])
-    write_file("other", wav.header(Format { rate: 8000, encoding: :signed16 }, 0))
-    expect run_command("ann x -o out --force") == failed_with("x: no such file or folder")
-    expect run_command("ann text -o out --force") == failed_with("text: it isn't a WAV file")
-    expect run_command("ann short -o out --force") == failed_with("short: it has been cut short")
-    expect run_command("ann other -o out --force")
-      == failed_with("other: it's 8000 Hz, 16-bit, but the first track is 1000 Hz, 8-bit")
-    expect read_file_bytes("out") == track("Z")
-  })
-}
-
-test "a track with more samples than its header says is refused" with scenarios {
-  var stale = track("....UV....WX")
-  stale.store_le32(wav.header_size - 4, each(0, 700))
-  with_tool(() => {
-    write_file("bo", stale)
-    expect run_command(both)
-      == failed_with("bo: it has more samples than its header says, or a damaged end")
-    expect read_file_bytes("out") is none
-  })
-}
-
-const id3v1 = concat([
-  "TAG",
-  "Lesson".pad_end(30, '\0'),
-  "Ann".pad_end(60, '\0'),
-  "2027".pad_end(34, '\0'),
-  "e",
-])
-
-const id3v2 = "ID3\u{3}\0\0\0\0\0\u{11}TIT2\0\0\0\u{7}\0\0\0Lesson"
-
-test "speech after a tag, or after samples that spell one, is refused" with scenarios {
-  joined = each(
-    concat([early_word(), id3v1, late_word(), id3v1]),
-    concat([early_word(), id3v2, late_word(), id3v2]),
-    concat([early_word(), "TAG", late_word()[wav.header_size..]]),
-  )
-
-  with_tool(() => {
-    write_file("joined.wav", joined)
-    expect run_command("joined.wav -o both.wav")
-      == failed_with("joined.wav: it has more samples than its header says, or a damaged end")
-    expect read_file_bytes("both.wav") is none
-  })
-}
-
-test "tags, zeros and a line break may follow the samples" with scenarios {
-  with_tool(() => {
-    write_file("ann.wav", concat([early_word(), id3v2, "\0".repeat(5), id3v1, "\r\n"]))
-    write_file("bo.wav", concat([late_word(), "\0".repeat(100), "\n"]))
-    stdout = """
-      speaker  spoken           played            late  trimmed
-      ann.wav  0:00.05-0:00.75  0:00.05-0:00.75  0.00s    0.00s
-      bo.wav   0:00.25-0:00.95  0:00.75-0:01.45  0.50s    0.00s
-
-      """
-    expect run_command("ann.wav bo.wav -o both.wav") == CommandResult { stdout }
-  })
-}
-
-test "a track with an APE tag that has no header plays as it does without it" with scenarios {
-  item = "\u{6}\0\0\0\0\0\0\0Title\0Lesson"
-  version: u32 = each(1000, 2000)
-  footer = concat(["APETAGEX", version.le_bytes(), "\u{34}\0\0\0\u{1}", "\0".repeat(15)])
-  with_tool(() => {
-    write_file("tagged.wav", early_word())
-    plain = run_command("tagged.wav -o plain.wav")
-    write_file("tagged.wav", concat([early_word(), item, footer]))
-    expect run_command("tagged.wav -o out.wav") == plain and plain.exit_code == 0
-    expect read_file_bytes("out.wav") == read_file_bytes("plain.wav")
-
-    write_file("tagged.wav", concat([early_word(), "_}", item, footer]))
-    expect run_command("tagged.wav -o new.wav")
-      == failed_with("tagged.wav: it has more samples than its header says, or a damaged end")
-  })
 }
 
 test "a track is never overwritten" with scenarios {
@@ -207,7 +47,7 @@ test "a track is never overwritten" with scenarios {
   })
 }
 
-fn refused_to_replace(name: Str) -> CommandResult {
+pub fn refused_to_replace(name: Str) -> CommandResult {
   advice = "choose another --out, or add --force to replace it (see --help)"
   CommandResult { exit_code: 2, stderr: "one-voice: {name} already exists, so {advice}\n" }
 }
@@ -287,40 +127,6 @@ test "a remark of exactly a minute gets no warning" with scenarios {
 
       """
     expect run_command("ann.wav hum.wav -o again.wav --tail 140ms") == CommandResult { stdout }
-  })
-}
-
-test "Bo follows Ann directly when they begin together" with scenarios {
-  with_tool(() => {
-    for name in ["ann.wav", "bo.wav"] {
-      write_file(name, waves([("n", 200), ("_}", 50), ("n", 54)]))
-    }
-
-    stdout = """
-      speaker  spoken           played            late  trimmed
-      ann.wav  0:01.85-0:02.65  0:01.85-0:02.65  0.00s    0.00s
-      bo.wav   0:01.85-0:02.65  0:02.65-0:03.45  0.80s    0.00s
-
-      """
-    expect run_command("ann.wav bo.wav -o both.wav") == CommandResult { stdout }
-  })
-}
-
-test "when three begin together behind a backlog, only the first has a gap" with scenarios {
-  with_tool(() => {
-    write_file("ann.wav", waves([("n", 20), ("_}", 80), ("n", 160), ("_}", 30), ("n", 40)]))
-    write_file("bo.wav", waves([("n", 30), ("_}", 80), ("n", 150), ("_}", 40), ("n", 30)]))
-    write_file("cy.wav", waves([("n", 260), ("_}", 20), ("n", 50)]))
-    stdout = """
-      speaker  spoken           played            late  trimmed
-      ann.wav  0:00.05-0:01.15  0:00.05-0:01.15  0.00s    0.00s
-      bo.wav   0:00.15-0:01.25  0:01.15-0:02.25  1.00s    0.00s
-      ann.wav  0:02.45-0:03.05  0:02.80-0:03.40  0.35s    0.00s
-      bo.wav   0:02.45-0:03.15  0:03.40-0:04.10  0.95s    0.00s
-      cy.wav   0:02.45-0:02.95  0:04.10-0:04.60  1.65s    0.00s
-
-      """
-    expect run_command("ann.wav bo.wav cy.wav -o both.wav") == CommandResult { stdout }
   })
 }
 
