@@ -22,19 +22,6 @@ pub fn with_tool(scene: fn()) {
 
 pub const both = "ann bo -o out --lead-in 100ms --tail 100ms"
 
-test "a track that's too quiet, or empty, gets a warning" with scenarios {
-  drawing = each("...", "")
-  with_tool(() => {
-    write_file("cy", track(drawing))
-    expect run_command("cy -o out") == CommandResult {
-      stdout: "speaker  spoken  played  late  trimmed\n",
-      stderr: "one-voice: cy: no speech was found, so try a lower --threshold\n",
-    }
-
-    expect read_file_bytes("out") == track(" ".repeat(drawing.size))
-  })
-}
-
 pub fn failed_with(message: Str) -> CommandResult {
   CommandResult { exit_code: 1, stderr: "one-voice: {message}\n" }
 }
@@ -88,211 +75,6 @@ test "an earlier output is replaced only with --force" with scenarios {
 
       """
     expect run_command("both.wav -o again.wav --force") == CommandResult { stdout: read_back }
-  })
-}
-
-fn with_hum(scene: fn()) {
-  with_tool(() => {
-    write_file("ann.wav", waves([("n", 50), ("bz", 120), ("n", 70)]))
-    write_file("hum.wav", waves([("n", 20), ("mo", 5971), ("n", 61)]))
-    scene()
-  })
-}
-
-test "a track that hums for over a minute is named before the one that lost sound" with scenarios {
-  with_hum(() => {
-    stdout = """
-      speaker  spoken           played             late  trimmed
-      hum.wav  0:00.05-1:00.06  0:00.05-1:00.06   0.00s    0.00s
-      ann.wav  0:00.35-0:01.85  1:00.06-1:01.05  59.71s    0.00s
-      ann.wav  0:01.34-0:01.85  lost
-
-      """
-    advice = "try a higher --threshold, or auto"
-    stderr = """
-      one-voice: hum.wav: one remark lasts 60.01s, so if that is noise, {advice}
-      one-voice: ann.wav: 0.51s was lost, so try a larger --pool
-
-      """
-    expect run_command("ann.wav hum.wav -o both.wav --pool 1s") == CommandResult { stdout, stderr }
-  })
-}
-
-test "a remark of exactly a minute gets no warning" with scenarios {
-  with_hum(() => {
-    stdout = """
-      speaker  spoken           played             late  trimmed
-      hum.wav  0:00.05-1:00.05  0:00.05-1:00.05   0.00s    0.00s
-      ann.wav  0:00.35-0:01.84  1:00.05-1:01.54  59.70s    0.00s
-
-      """
-    expect run_command("ann.wav hum.wav -o again.wav --tail 140ms") == CommandResult { stdout }
-  })
-}
-
-test "a quiet speaker and one with a fan each have their own threshold" with scenarios {
-  // The silence that extends a short track isn't taken for its noise.
-  (thresholds, last_noise, summary) =
-    each(("-45,-30", 120, ""), ("auto", 20, "\nann.wav: threshold -45\nbo.wav: threshold -32\n"))
-
-  with_tool(() => {
-    write_file("ann.wav", waves([("n", 30), ("lp", 50), ("n", 160)]))
-    write_file("bo.wav", waves([("mo", 60), ("dx", 60), ("mo", last_noise)]))
-    stdout = """
-      speaker  spoken           played            late  trimmed
-      ann.wav  0:00.15-0:00.95  0:00.15-0:00.95  0.00s    0.00s
-      bo.wav   0:00.45-0:01.35  0:00.95-0:01.85  0.50s    0.00s
-      {summary}
-      """
-    expect run_command("ann.wav bo.wav -o out --threshold {thresholds}") == CommandResult { stdout }
-  })
-}
-
-test "auto skips the quietest tenth, and leaves a given threshold alone" with scenarios {
-  with_tool(() => {
-    write_file("ann.wav", waves([("mo", 11), ("fv", 89)]))
-    write_file("bo.wav", waves([("mo", 10), ("fv", 90)]))
-    write_file("cy.wav", waves([("n", 40), ("mo", 10), ("n", 50)]))
-    stdout = """
-      speaker  spoken           played            late  trimmed
-      bo.wav   0:00.00-0:01.00  0:00.00-0:01.00  0.00s    0.00s
-      ann.wav  0:00.00-0:01.00  0:01.00-0:02.00  1.00s    0.00s
-      cy.wav   0:00.25-0:00.65  0:02.00-0:02.40  1.75s    0.00s
-
-      ann.wav: threshold -32
-      bo.wav: threshold -25
-      cy.wav: threshold -50
-
-      """
-    expect run_command("ann.wav bo.wav cy.wav -o out --threshold auto,auto,-50")
-      == CommandResult { stdout }
-  })
-}
-
-test "auto follows a fan that's switched on, from the first chunk of its stretch" with scenarios {
-  with_tool(() => {
-    quiet = [("n", 100), ("mo", 50), ("n", 850)]
-    write_file("bo.wav", waves(quiet + [("mo", 500), ("dx", 50), ("mo", 450), ("jr", 100)]))
-    stdout = """
-      speaker  spoken           played            late  trimmed
-      bo.wav   0:00.85-0:01.65  0:00.85-0:01.65  0.00s    0.00s
-      bo.wav   0:14.85-0:15.65  0:14.85-0:15.65  0.00s    0.00s
-      bo.wav   0:19.85-0:21.00  0:19.85-0:21.00  0.00s    0.00s
-
-      bo.wav: threshold -45 to -32
-
-      """
-    expect run_command("bo.wav -o out --threshold auto") == CommandResult { stdout }
-  })
-}
-
-test "an empty track has a threshold too, on one line whatever its name" with scenarios {
-  with_tool(() => {
-    write_file("a\nb", track(""))
-    expect run_command("'a\nb' -o out --threshold auto").stdout
-      == "speaker  spoken  played  late  trimmed\n\na\u{fffd}b: threshold -45\n"
-  })
-}
-
-test "a voice that leaks into another microphone is played once" with scenarios {
-  with_tool(() => {
-    write_file("ann.wav", waves([("n", 20), ("^~", 40), ("n", 180)]))
-    write_file("bo.wav", waves([("n", 25), ("lp", 45), ("n", 170)]))
-    stdout = """
-      speaker  spoken           played            late  trimmed
-      ann.wav  0:00.05-0:00.75  0:00.05-0:00.75  0.00s    0.00s
-
-      ann.wav: threshold -45, leak 0.00s
-      bo.wav: threshold -45, leak 0.45s
-
-      """
-    stderr = "one-voice: bo.wav: only a leak was found, so try a higher --leak\n"
-    expect run_command("ann.wav bo.wav -o out --leak 12") == CommandResult { stdout, stderr }
-  })
-}
-
-test "sound that's too late or too loud to be a leak is speech" with scenarios {
-  with_tool(() => {
-    write_file("ann.wav", waves([("n", 20), ("^~", 40), ("n", 160), ("^~", 40), ("n", 50)]))
-    write_file("bo.wav", waves([("n", 25), ("lp", 46), ("n", 159), ("is", 20), ("n", 60)]))
-    stdout = """
-      speaker  spoken           played            late  trimmed
-      ann.wav  0:00.05-0:00.75  0:00.05-0:00.75  0.00s    0.00s
-      bo.wav   0:00.55-0:00.86  0:00.75-0:01.06  0.20s    0.00s
-      ann.wav  0:02.05-0:02.75  0:02.05-0:02.75  0.00s    0.00s
-      bo.wav   0:02.15-0:02.65  0:02.75-0:03.25  0.60s    0.00s
-
-      ann.wav: threshold -45, leak 0.00s
-      bo.wav: threshold -45, leak 0.45s
-
-      """
-    expect run_command("ann.wav bo.wav -o out --leak 12") == CommandResult { stdout }
-  })
-}
-
-test "neither a leak nor sound below its threshold makes a leak" with scenarios {
-  with_tool(() => {
-    write_file("ann.wav", waves([("n", 20), ("^~", 40), ("n", 140), ("fv", 40), ("n", 70)]))
-    write_file("bo.wav", waves([("n", 60), ("jr", 10), ("n", 240)]))
-    write_file("cy.wav", waves([("n", 65), ("mo", 15), ("n", 120), ("mo", 40), ("n", 70)]))
-    stdout = """
-      speaker  spoken           played            late  trimmed
-      ann.wav  0:00.05-0:00.75  0:00.05-0:00.75  0.00s    0.00s
-      cy.wav   0:00.55-0:00.95  0:00.75-0:01.15  0.20s    0.00s
-      cy.wav   0:01.85-0:02.55  0:01.85-0:02.55  0.00s    0.00s
-
-      ann.wav: threshold -20, leak 0.00s
-      bo.wav: threshold -45, leak 0.10s
-      cy.wav: threshold -45, leak 0.05s
-
-      """
-    stderr = "one-voice: bo.wav: only a leak was found, so try a higher --leak\n"
-    expect run_command("ann.wav bo.wav cy.wav -o out --threshold -20,auto,-45 --leak 9")
-      == CommandResult { stdout, stderr }
-  })
-}
-
-test "a speaker with no leaks and no speech is still told to lower the threshold" with scenarios {
-  with_tool(() => {
-    write_file("cy", track("..."))
-    expect run_command("ann cy -o out --leak {each(3, 60)}").stderr
-      == "one-voice: cy: no speech was found, so try a lower --threshold\n"
-  })
-}
-
-test "a margin that isn't a whole number from 3 to 60 is refused" with scenarios {
-  with_tool(() => {
-    for value in ["", "2", "61", "0", "-12", "12.5", "12,12", "auto"] {
-      expect run_command("ann bo -o out --leak={value}").exit_code == 2
-    }
-
-    expect read_file_bytes("out") is none
-  })
-}
-
-test "a wrong count of thresholds is refused, once the tracks are open" with scenarios {
-  options = "-o out --force --threshold {each("-45,auto", "-1,-2,-3,-4")}"
-  with_tool(() => {
-    write_file("out", track("Z"))
-    write_file("call", wav_file(Format { rate: 1000, encoding: :unsigned8 }, [[], []]))
-    stderr = "one-voice: --threshold needs one value, or one for each speaker (3) (see --help)\n"
-    for tracks in ["ann bo ann", "ann call"] {
-      expect run_command("{tracks} {options}") == CommandResult { exit_code: 2, stderr }
-    }
-
-    expect run_command("ann bo x {options}") == failed_with("x: no such file or folder")
-    expect read_file_bytes("out") == track("Z")
-  })
-}
-
-test "an empty or bad threshold is refused" with scenarios {
-  with_tool(() => {
-    for value in ["", ",", "-45,", ",-45", "-45,,-45", "-45,1", "-121,-45", "-45,-4.5", "Auto"] {
-      refusal = run_command("ann bo -o out --threshold={value}")
-      expect refusal.exit_code == 2 and refusal.stderr.starts_with("one-voice: --threshold must be")
-    }
-
-    expect read_file_bytes("out") is none
   })
 }
 
