@@ -66,14 +66,27 @@ pub fn track(drawing: Str) -> List<u8> {
 //   mo   lp   jr   is   fv   dx   bz   _}   ^~
 //   -42  -36  -30  -28  -24  -22  -21  -19  -18
 pub fn waves(parts: [(Str, Int)]) -> List<u8> {
+  samples = wave_samples(parts, rate: 1100)
+  concat([wav.header(Format { rate: 1100, encoding: :unsigned8 }, samples.size), samples])
+}
+
+fn wave_samples(parts: [(Str, Int)], rate: Int) -> List<u8> {
   var samples = List<u8>()
   for (wave, hundredths) in parts {
-    for _ in 0..11 * hundredths { samples.push(wave[samples.size % wave.size]) }
+    for _ in 0..rate * hundredths / 100 { samples.push(wave[samples.size % wave.size]) }
   }
 
-  concat([wav.header(Format { rate: 1100, encoding: :unsigned8 }, samples.size), samples])
+  samples
 }
 
 pub fn early_word() -> List<u8> { waves([("n", 20), ("_}", 40), ("n", 40)]) }
 
 pub fn late_word() -> List<u8> { waves([("n", 40), ("_}", 40), ("n", 20)]) }
+
+// The second channel begins first. The rate differs from that of `waves`.
+pub fn stereo_call() -> List<u8> {
+  left = wave_samples([("n", 50), ("_}", 50), ("n", 40)], rate: 1300)
+  right = wave_samples([("n", 20), ("_}", 60), ("n", 60)], rate: 1300)
+  channels = [left, right].map(samples => samples.map(byte => List.filled(1, byte)))
+  wav_file(Format { rate: 1300, encoding: :unsigned8 }, channels)
+}

@@ -92,6 +92,15 @@ test "a file with the labels' name is replaced only with --labels and --force" w
   })
 }
 
+test "notes with the labels' name refuse the whole run" with scenarios {
+  with_tool(() => {
+    write_file("ann.wav", early_word())
+    write_file("lesson.txt", "My notes\n")
+    expect run_command("ann.wav -o lesson.wav --labels") == refused_to_replace("lesson.txt")
+    expect read_file_bytes("lesson.wav") is none and read_file("lesson.txt") == "My notes\n"
+  })
+}
+
 test "a refusal names both the old track and the notes that --force would replace" with scenarios {
   with_tool(() => {
     write_file("ann.wav", early_word())
@@ -105,13 +114,22 @@ test "a refusal names both the old track and the notes that --force would replac
   })
 }
 
+fn refused_as_a_track(labels: Str) -> CommandResult {
+  problem = "the labels' file {labels} is one of the tracks, so choose another --out"
+  CommandResult { exit_code: 2, stderr: "one-voice: {problem} (see --help)\n" }
+}
+
 test "a track is never overwritten by the labels" with scenarios {
+  force = each("", "--force")
   with_tool(() => {
     write_file("cy.txt", track("AB"))
-    problem = "the labels' file cy.txt is one of the tracks, so choose another --out"
-    expect run_command("ann ./cy.txt -o cy.wav --labels {each("", "--force")}")
-      == CommandResult { exit_code: 2, stderr: "one-voice: {problem} (see --help)\n" }
+    expect run_command("ann ./cy.txt -o cy.wav --labels {force}") == refused_as_a_track("cy.txt")
     expect read_file_bytes("cy.txt") == track("AB") and read_file_bytes("cy.wav") is none
+
+    write_file("lesson.txt", early_word())
+    expect run_command("lesson.txt -o lesson.wav --labels {force}")
+      == refused_as_a_track("lesson.txt")
+    expect read_file_bytes("lesson.txt") == early_word() and read_file_bytes("lesson.wav") is none
   })
 }
 
@@ -136,6 +154,24 @@ test "if only the labels don't fit, their error comes after the list and warning
       }
 
     expect read_file_bytes("new") == expected and read_file("new.txt") is none
+  })
+}
+
+test "a folder with the labels' name is left alone, and the track is saved" with scenarios {
+  with_tool(() => {
+    write_file("ann.wav", early_word())
+    write_file("lesson.txt/notes", "My notes\n")
+    stdout = """
+      speaker  spoken           played            late  trimmed
+      ann.wav  0:00.05-0:00.75  0:00.05-0:00.75  0.00s    0.00s
+
+      """
+    expect run_command("ann.wav -o lesson.wav --labels")
+      == CommandResult { ..failed_with("lesson.txt: it's a folder"), stdout }
+    expect read_file("lesson.txt/notes") == "My notes\n"
+
+    expect run_command("ann.wav -o plain.wav") == CommandResult { stdout }
+    expect read_file_bytes("lesson.wav") == read_file_bytes("plain.wav")
   })
 }
 

@@ -2,7 +2,7 @@
 
 import server/scenarios { CommandResult, read_file_bytes, run_command, write_file }
 import ../main { both, with_tool }
-import ../samples { track, waves }
+import ../samples { stereo_call, track, waves }
 
 test "Bo waits for Ann, and his pause is trimmed" with scenarios {
   with_tool(() => {
@@ -14,6 +14,33 @@ test "Bo waits for Ann, and his pause is trimmed" with scenarios {
       """
     expect run_command("{both} --catch-up 300ms") == CommandResult { stdout }
     expect read_file_bytes("out") == track(" .ABCDEFGH..UV..WX ")
+  })
+}
+
+test "a backlog past --catch-up leaves just the tail and the lead-in of a pause" with scenarios {
+  with_tool(() => {
+    write_file("ann.wav", waves([("n", 20), ("_}", 200), ("n", 40)]))
+    write_file("bo.wav", waves([("n", 40), ("_}", 40), ("n", 80), ("_}", 40), ("n", 60)]))
+    stdout = """
+      speaker  spoken           played            late  trimmed
+      ann.wav  0:00.05-0:02.35  0:00.05-0:02.35  0.00s    0.00s
+      bo.wav   0:00.25-0:02.15  0:02.35-0:03.75  2.10s    0.50s
+
+      """
+    expect run_command("ann.wav bo.wav -o both.wav --catch-up 500ms") == CommandResult { stdout }
+  })
+}
+
+test "each channel is a speaker, and the one who began first is played first" with scenarios {
+  with_tool(() => {
+    write_file("call.wav", stereo_call())
+    stdout = """
+      speaker     spoken           played            late  trimmed
+      call.wav:2  0:00.05-0:00.95  0:00.05-0:00.95  0.00s    0.00s
+      call.wav:1  0:00.35-0:01.15  0:00.95-0:01.75  0.60s    0.00s
+
+      """
+    expect run_command("call.wav -o both.wav") == CommandResult { stdout }
   })
 }
 
@@ -66,6 +93,21 @@ test "each option changes what's kept" with scenarios {
   })
 }
 
+test "a lead-in is rounded up to chunks, and one more of silence ends a remark" with scenarios {
+  with_tool(() => {
+    words = [("n", 10), ("_}", 20), ("n", 25), ("_}", 15), ("n", 26), ("_}", 14), ("n", 30)]
+    write_file("ann.wav", waves(words))
+    stdout = """
+      speaker  spoken           played            late  trimmed
+      ann.wav  0:00.05-0:00.70  0:00.05-0:00.70  0.00s    0.00s
+      ann.wav  0:00.91-0:01.10  0:00.91-0:01.10  0.00s    0.00s
+
+      """
+    expect run_command("ann.wav -o both.wav --lead-in 41ms --tail 0s --max-pause 200ms")
+      == CommandResult { stdout }
+  })
+}
+
 test "when the pool fills, the lost stretch and its speaker are listed" with scenarios {
   with_tool(() => {
     stdout = """
@@ -92,5 +134,20 @@ test "a remark that lost all but its tail has a played row, late from its start"
       bo       0:00.80-0:01.10  lost
 
       """
+  })
+}
+
+test "a remark that's lost entirely has only a lost row" with scenarios {
+  with_tool(() => {
+    write_file("ann.wav", waves([("n", 20), ("_}", 100), ("n", 20)]))
+    write_file("bo.wav", waves([("n", 50), ("_}", 20), ("n", 70)]))
+    stdout = """
+      speaker  spoken           played            late  trimmed
+      ann.wav  0:00.05-0:01.35  0:00.05-0:01.35  0.00s    0.00s
+      bo.wav   0:00.35-0:00.85  lost
+
+      """
+    stderr = "one-voice: bo.wav: 0.50s was lost, so try a larger --pool\n"
+    expect run_command("ann.wav bo.wav -o both.wav --pool 10ms") == CommandResult { stdout, stderr }
   })
 }

@@ -2,7 +2,7 @@
 
 import server/scenarios { CommandResult, read_file_bytes, run_command, write_file }
 import ../main { both, failed_with, with_tool }
-import ../samples { early_word, from_hex, late_word, track }
+import ../samples { early_word, from_hex, late_word, stereo_call, track }
 import ../sound { Format }
 import ../wav
 
@@ -80,6 +80,17 @@ test "a track that can't be used is named, and the old output is kept" with scen
     expect run_command("ann other -o out --force")
       == failed_with("other: it's 8000 Hz, 16-bit, but the first track is 1000 Hz, 8-bit")
     expect read_file_bytes("out") == track("Z")
+  })
+}
+
+test "a track at another sample rate is refused, and nothing is saved" with scenarios {
+  with_tool(() => {
+    write_file("ann.wav", early_word())
+    write_file("call.wav", stereo_call())
+    expect run_command("ann.wav call.wav -o both.wav")
+      == failed_with("call.wav: it's 1300 Hz, 8-bit, but the first track is 1100 Hz, 8-bit")
+    expect read_file_bytes("both.wav") is none and read_file_bytes("ann.wav") == early_word()
+    expect read_file_bytes("call.wav") == stereo_call()
   })
 }
 
