@@ -62,10 +62,17 @@ fn Options.settings(self, speakers: Size, format: Format) -> Settings {
   }
 }
 
-data OutputIsInput {}
-data OutputExists { name: Text }
-data BothExist { out: Text, labels: Text }
-data LabelsAreInput { name: Text }
+fn Options.labels_path(self) -> Path? {
+  if @labels { output.labels_path(@out.setting()) } else { none }
+}
+
+// Why a run is refused before it reads any track.
+type Refusal =
+  | out_is_a_track
+  | labels_are_a_track(name: Text)
+  | one_exists(name: Text)  // Either the output or the labels' file.
+  | both_exist(out: Text, labels: Text)
+
 data LabelsNotSaved { name: Text, problem: Text }
 data TemporaryTrack { name: Text }
 
@@ -106,20 +113,8 @@ fn run(options: Options) {
   // A run that's asked for labels doesn't succeed without them.
   claim if succeeds and options.labels { output.save_labels returned _ }
 
-  for file in options.tracks {
-    if io.is_same_file(file.path(), options.out.path()) { fail OutputIsInput {} }
-  }
-
   labels_path = output.labels_path(options.out.setting())
-
-  // A folder, a pipe or a device is left for the save to refuse, since --force wouldn't help.
-  if not options.force and io.stat(options.out.path())?.kind == :file {
-    if options.labels and would_force_replace(labels_path, options) {
-      fail BothExist { out: options.out.text(), labels: labels_path.display() }
-    }
-
-    fail OutputExists { name: options.out.text() }
-  }
+  check_output(options)
 
   // A problem that's only with the labels is reported once everything else is done.
   var labels_problem: Text? = none
@@ -156,24 +151,45 @@ fn run(options: Options) {
   }
 }
 
-// Refuses the labels' file for the same reasons as the output.
-fn check_labels_path(path: Path, options: Options) {
+// A file that the run mustn't save over.
+type Obstacle = track | existing_file
+
+fn obstacle_at(path: Path, options: Options) -> Obstacle? {
   for file in options.tracks {
-    if io.is_same_file(file.path(), path) { fail LabelsAreInput { name: path.display() } }
+    if io.is_same_file(file.path(), path) { return :track }
   }
 
-  if not options.force and io.stat(path)?.kind == :file {
-    fail OutputExists { name: path.display() }
+  // A folder, a pipe or a device is left for the save to refuse, since --force wouldn't help.
+  if not options.force and io.stat(path)?.kind == :file { :existing_file } else { none }
+}
+
+fn check_output(options: Options) {
+  match obstacle_at(options.out.path(), options) {
+    some(:track) => fail Refusal.out_is_a_track
+    some(:existing_file) => {
+      if options.labels_path() is some(labels) and would_force_replace(labels, options) {
+        fail Refusal.both_exist(options.out.text(), labels.display())
+      }
+
+      fail Refusal.one_exists(options.out.text())
+    }
+    none => {}
   }
 }
 
 // Whether the labels' file exists, and only the lack of --force keeps it from being replaced.
-fn would_force_replace(path: Path, options: Options) -> Bool {
-  check_labels_path(path, options) catch failure {
-    return failure is OutputExists(_) and redirection_to(path) is none
-  }
+fn would_force_replace(labels: Path, options: Options) -> Bool {
+  // No labels are saved under a name that can't be looked up.
+  obstacle = obstacle_at(labels, options) catch io.Error(_) { return false }
+  obstacle == :existing_file and redirection_to(labels) is none
+}
 
-  false
+fn check_labels_path(path: Path, options: Options) {
+  match obstacle_at(path, options) {
+    some(:track) => fail Refusal.labels_are_a_track(path.display())
+    some(:existing_file) => fail Refusal.one_exists(path.display())
+    none => {}
+  }
 }
 
 // Saves them, or returns what else of this run's they would replace. The track has to be saved by
@@ -229,21 +245,24 @@ fn play(edit speakers: Tracks, settings: Settings, out: Path) -> (Outcome, List<
   (outcome, summaries)
 }
 
+fn Refusal.message(self) -> LogLine {
+  advice: LogLine = "so choose another --out"
+  match self {
+    :out_is_a_track => "--out is one of the tracks"
+    :labels_are_a_track(name) => {
+      "the labels' file {system.unquoted_line(name)} is one of the tracks, {advice}"
+    }
+    :one_exists(name) => {
+      "{system.unquoted_line(name)} already exists, {advice}, or add --force to replace it"
+    }
+    :both_exist(out, labels) => {
+      names: LogLine = "{system.unquoted_line(out)} and {system.unquoted_line(labels)}"
+      "{names} already exist, {advice}, or add --force to replace them"
+    }
+  }
+}
+
 fn report_error(message: Str) -> u8 { io.report(1, "one-voice: {system.unquoted_line(message)}") }
-
-fn already_exists(name: Str) -> LogLine {
-  shown = system.unquoted_line(name)
-  "{shown} already exists, so choose another --out, or add --force to replace it"
-}
-
-fn both_exist(both: BothExist) -> LogLine {
-  (out, labels) = (system.unquoted_line(both.out), system.unquoted_line(both.labels))
-  "{out} and {labels} already exist, so choose another --out, or add --force to replace them"
-}
-
-fn labels_are_input(name: Str) -> LogLine {
-  "the labels' file {system.unquoted_line(name)} is one of the tracks, so choose another --out"
-}
 
 fn wrong_count(speakers: Size) -> LogLine {
   "--threshold needs one value, or one for each speaker ({speakers})"
@@ -253,10 +272,7 @@ fn run_command_line() -> u8 {
   options = cli.read<Options>(program) catch e { return cli.report(e) }
   run(options) catch failure {
     return match failure {
-      OutputIsInput(_) => cli.report(cli.invalid(program, "--out is one of the tracks"))
-      OutputExists(e) => cli.report(cli.invalid(program, already_exists(e.name)))
-      BothExist(e) => cli.report(cli.invalid(program, both_exist(e)))
-      LabelsAreInput(e) => cli.report(cli.invalid(program, labels_are_input(e.name)))
+      Refusal(e) => cli.report(cli.invalid(program, e.message()))
       WrongCount(e) => cli.report(cli.invalid(program, wrong_count(e.speakers)))
       LabelsNotSaved(e) => report_error("{e.name}: {e.problem}")
       TemporaryTrack(e) => report_error("{e.name}: it's a temporary file, so rename it first")
