@@ -66,16 +66,6 @@ fn Options.labels_path(self) -> Path? {
   if @labels { output.labels_path(@out.setting()) } else { none }
 }
 
-// Why a run is refused before it reads any track.
-type Refusal =
-  | out_is_a_track
-  | labels_are_a_track(name: Text)
-  | one_exists(name: Text)  // Either the output or the labels' file.
-  | both_exist(out: Text, labels: Text)
-
-data LabelsNotSaved { name: Text, problem: Text }
-data TemporaryTrack { name: Text }
-
 fn run(options: Options) {
   // Nothing is saved until every track has been found to be some other file.
   claim before output.save(out, _, _) {
@@ -113,41 +103,40 @@ fn run(options: Options) {
   // A run that's asked for labels doesn't succeed without them.
   claim if succeeds and options.labels { output.save_labels returned _ }
 
-  labels_path = output.labels_path(options.out.setting())
   check_output(options)
-
-  // A problem that's only with the labels is reported once everything else is done.
-  var labels_problem: Text? = none
-  if options.labels {
-    check_labels_path(labels_path, options) catch io.Error(e) { labels_problem = "{e.reason}" }
-  }
-
-  var speakers = open_tracks(options.tracks)
-  format = speakers.format()
-  settings = options.settings(speakers.names.size, format)
-  (outcome, summaries) = play(edit speakers, settings, options.out.path())
+  var labels = check_labels(options)
+  playback = play(options)
 
   // The labels come before the list, since a closed pipe would end the program.
-  if options.labels and labels_problem is none {
-    labels = report.labels(outcome.played, speakers.names, format)
-    labels_problem = try_to_save_labels(labels_path, labels, options.out.path()) catch e {
-      "{e.reason}"
-    }
+  if labels is :checked(path) {
+    labels = try_to_save_labels(path, playback, options.out.path())
   }
 
-  io.with_stdout(print => {
-    print(report.listing(outcome, speakers.names, format))
-    if settings.has_auto() or settings.leak is not none {
-      print("\n{report.speaker_lines(summaries, speakers.names, format)}")
+  print_report(playback)
+  if labels is :failed(failure) { fail failure }
+}
+
+// Why a run is refused before it reads any track.
+type Refusal =
+  | out_is_a_track
+  | labels_are_a_track(name: Text)
+  | one_exists(name: Text)  // Either the output or the labels' file.
+  | both_exist(out: Text, labels: Text)
+
+fn Refusal.message(self) -> LogLine {
+  advice: LogLine = "so choose another --out"
+  match self {
+    :out_is_a_track => "--out is one of the tracks"
+    :labels_are_a_track(name) => {
+      "the labels' file {system.unquoted_line(name)} is one of the tracks, {advice}"
     }
-  })
-
-  for warning in report.warnings(outcome, summaries, speakers.names, format) {
-    Log.line("one-voice: {system.unquoted_line(warning)}")
-  }
-
-  if labels_problem is some(problem) {
-    fail LabelsNotSaved { name: labels_path.display(), problem }
+    :one_exists(name) => {
+      "{system.unquoted_line(name)} already exists, {advice}, or add --force to replace it"
+    }
+    :both_exist(out, labels) => {
+      names: LogLine = "{system.unquoted_line(out)} and {system.unquoted_line(labels)}"
+      "{names} already exist, {advice}, or add --force to replace them"
+    }
   }
 }
 
@@ -184,21 +173,38 @@ fn would_force_replace(labels: Path, options: Options) -> Bool {
   obstacle == :existing_file and redirection_to(labels) is none
 }
 
-fn check_labels_path(path: Path, options: Options) {
-  match obstacle_at(path, options) {
+// What has become of the labels' file. A failure waits here until the rest of the run is done.
+type LabelsFile = unwanted | checked(Path) | saved | failed(LabelsNotSaved)
+
+data LabelsNotSaved { name: Text, problem: Text }
+
+fn not_saved(path: Path, problem: Str) -> LabelsFile {
+  :failed(LabelsNotSaved { name: path.display(), problem })
+}
+
+fn check_labels(options: Options) -> LabelsFile {
+  path = options.labels_path() else return :unwanted
+  obstacle = obstacle_at(path, options) catch e { return not_saved(path, "{e.reason}") }
+  match obstacle {
     some(:track) => fail Refusal.labels_are_a_track(path.display())
     some(:existing_file) => fail Refusal.one_exists(path.display())
-    none => {}
+    none => :checked(path)
   }
 }
 
-// Saves them, or returns what else of this run's they would replace. The track has to be saved by
-// now, since until then a link between its name and theirs may lead to nothing.
-fn try_to_save_labels(path: Path, labels: Str, out: Path) -> Text? {
-  if io.is_same_file(path, out) { return "it's the same file as --out" }
-  if redirection_to(path) is some(problem) { return problem }
-  output.save_labels(path, labels)
-  none
+// The track has to be saved by now, since until then a link between its name and the labels' may
+// lead to nothing.
+fn try_to_save_labels(path: Path, playback: Playback, out: Path) -> LabelsFile {
+  lines = report.labels(playback.outcome.played, playback.names, playback.format)
+  {
+    if io.is_same_file(path, out) { return not_saved(path, "it's the same file as --out") }
+    if redirection_to(path) is some(problem) { return not_saved(path, problem) }
+    output.save_labels(path, lines)
+  } catch e {
+    return not_saved(path, "{e.reason}")
+  }
+
+  :saved
 }
 
 // Says what this run prints to that file, if anything.
@@ -216,6 +222,8 @@ fn open_tracks(files: [cli.File]) -> Tracks {
   speakers
 }
 
+data TemporaryTrack { name: Text }
+
 fn open_track(file: cli.File) -> io.Reader {
   // Saving the output removes the temporary file that a killed run left.
   if file.path().name() is some(name) and file_trees.is_unfinished(name.bytes) {
@@ -225,13 +233,25 @@ fn open_track(file: cli.File) -> io.Reader {
   io.reader(file.path())
 }
 
-fn play(edit speakers: Tracks, settings: Settings, out: Path) -> (Outcome, List<Summary>) {
-  var outcome = Outcome { played: [], lost: [] }, summaries = List<Summary>()
+// What the list, the warnings and the labels are made from.
+data Playback {
+  names: List<Text>,
+  format: Format,
+  settings: Settings,
+  outcome: Outcome,
+  summaries: List<Summary>,
+}
+
+// Reads the tracks, and saves the output.
+fn play(options: Options) -> Playback {
+  var speakers = open_tracks(options.tracks)
   format = speakers.format()
+  settings = options.settings(speakers.names.size, format)
+  var outcome = Outcome { played: [], lost: [] }, summaries = List<Summary>()
 
   // With `auto`, no chunk's threshold is known until all of its stretch has been read.
   chunks_ahead = if settings.has_auto() { threshold.stretch_chunks } else { 1 }
-  output.save(out, format, write => {
+  output.save(options.out.path(), format, write => {
     var talk = Conversation(speakers.names.size, format, settings)
     while speakers.read(chunks_ahead) {
       talk.follow_noise(speakers.stretch)
@@ -242,23 +262,20 @@ fn play(edit speakers: Tracks, settings: Settings, out: Path) -> (Outcome, List<
     outcome = talk.finish(write)
   })
 
-  (outcome, summaries)
+  Playback { names: speakers.names, format, settings, outcome, summaries }
 }
 
-fn Refusal.message(self) -> LogLine {
-  advice: LogLine = "so choose another --out"
-  match self {
-    :out_is_a_track => "--out is one of the tracks"
-    :labels_are_a_track(name) => {
-      "the labels' file {system.unquoted_line(name)} is one of the tracks, {advice}"
+fn print_report(playback: Playback) {
+  Playback { names, format, settings, outcome, summaries } = playback
+  io.with_stdout(print => {
+    print(report.listing(outcome, names, format))
+    if settings.has_auto() or settings.leak is not none {
+      print("\n{report.speaker_lines(summaries, names, format)}")
     }
-    :one_exists(name) => {
-      "{system.unquoted_line(name)} already exists, {advice}, or add --force to replace it"
-    }
-    :both_exist(out, labels) => {
-      names: LogLine = "{system.unquoted_line(out)} and {system.unquoted_line(labels)}"
-      "{names} already exist, {advice}, or add --force to replace them"
-    }
+  })
+
+  for warning in report.warnings(outcome, summaries, names, format) {
+    Log.line("one-voice: {system.unquoted_line(warning)}")
   }
 }
 
