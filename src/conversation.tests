@@ -2,7 +2,7 @@
 // time written into its samples, so the output alone shows what was played, and when.
 
 import random
-import ./player { Played, Stretch }
+import ./player { Played, Interval }
 import ./samples { encode }
 
 data Origin { speaker: Int, time: Int }
@@ -69,7 +69,7 @@ fn Run.mark_overhanging_tails(edit self) {
   }
 }
 
-fn covers(stretch: Stretch, time: Int) -> Bool { stretch.from <= time < stretch.to }
+fn covers(interval: Interval, time: Int) -> Bool { interval.from <= time < interval.to }
 
 fn Run.must_be_kept(self, speaker: Int, time: Int) -> Bool {
   for near in time - @settings.timing.tail..=time + @settings.timing.lead_in {
@@ -154,14 +154,14 @@ fn Run.onset(self, origin: Origin) -> (Int, Int) {
   (onset, origin.speaker)
 }
 
-// The stretches from a tail to the next lead-in that are short enough to be inside a remark.
-fn Run.pauses(self, speaker: Int) -> List<Stretch> {
+// The intervals from a tail to the next lead-in that are short enough to be inside a remark.
+fn Run.pauses(self, speaker: Int) -> List<Interval> {
   Timing { lead_in, tail, max_pause } = @settings.timing
-  var found = List<Stretch>(), tail_end: Int? = none
+  var found = List<Interval>(), tail_end: Int? = none
   for time, is_speech in @tracks[speaker] {
     if not is_speech { continue }
     if tail_end is some(from) and from < time - lead_in <= from + max_pause {
-      found.push(Stretch { from, to: time - lead_in })
+      found.push(Interval { from, to: time - lead_in })
     }
 
     tail_end = time + 1 + tail

@@ -2,7 +2,7 @@
 // and none of it is built. A speaker's track has a piece for each tick.
 
 import ./detector { Label }
-import ./player { Lost, Outcome, Played, Stretch }
+import ./player { Lost, Outcome, Played, Interval }
 
 pub type Fate = kept | trimmed | lost | ignored
 
@@ -68,14 +68,14 @@ pub spec fn are_played_once(rows: [Played]) -> Bool {
   }
 }
 
-// The stretch starts where a remark does, and has nothing from outside that remark.
-pub spec fn starts_remark(track: [Piece], spoken: Stretch) -> Bool {
+// The interval starts where a remark does, and has nothing from outside that remark.
+pub spec fn starts_remark(track: [Piece], spoken: Interval) -> Bool {
   spoken.from <= spoken.to <= track.size
     and (spoken.from == 0 or track[spoken.from - 1].label is :idle)
     and every time in spoken.from..spoken.to { track[time].label is not :idle }
 }
 
-pub spec fn is_whole_remark(track: [Piece], spoken: Stretch) -> Bool {
+pub spec fn is_whole_remark(track: [Piece], spoken: Interval) -> Bool {
   starts_remark(track, spoken)
     and spoken.from < spoken.to < track.size
     and track[spoken.to].label is :idle

@@ -249,13 +249,13 @@ fn play(options: Options) -> Playback {
   settings = options.settings(speakers.names.size, format)
   var outcome = Outcome { played: [], lost: [] }, summaries = List<Summary>()
 
-  // With `auto`, no chunk's threshold is known until all of its stretch has been read.
-  chunks_ahead = if settings.has_auto() { threshold.stretch_chunks } else { 1 }
+  // With `auto`, a batch is a whole stretch, since its threshold depends on all of its chunks.
+  batch_size = if settings.has_auto() { threshold.stretch_chunks } else { 1 }
   output.save(options.out.path(), format, write => {
     var talk = Conversation(speakers.names.size, format, settings)
-    while speakers.read(chunks_ahead) {
-      talk.follow_noise(speakers.stretch)
-      for chunks in speakers.stretch { talk.hear(chunks, write) }
+    while speakers.read(batch_size) {
+      talk.follow_noise(speakers.batch)
+      for chunks in speakers.batch { talk.hear(chunks, write) }
     }
 
     summaries = talk.summaries()

@@ -16,10 +16,10 @@ pub data Heard { label: Label, chunk: List<u8> }
 const nothing = Heard { label: :idle, chunk: [] }
 
 // The chunks from `from` up to, but not including, `to`.
-pub data Stretch { from: Size, to: Size }
+pub data Interval { from: Size, to: Size }
 
-pub data Played { speaker: Size, spoken: Stretch, played: Stretch, trimmed: Size }
-pub data Lost { speaker: Size, spoken: Stretch }
+pub data Played { speaker: Size, spoken: Interval, played: Interval, trimmed: Size }
+pub data Lost { speaker: Size, spoken: Interval }
 
 // What became of the remarks. One that was lost entirely is only in `lost`. The last two fields
 // let `history.is_faithful` compare that with all that was heard and played.
@@ -32,7 +32,7 @@ pub data Outcome {
 
 type Remark {
   speaker: Size,
-  spoken: Stretch,  // So far.
+  spoken: Interval,  // So far.
   chain: Chain,
   silence_before: Size,  // For how long nobody had been speaking when it began.
   pause_size: Size = 0,  // The length so far of the pause that its speaker is in.
@@ -406,7 +406,7 @@ fn Player.begin_remark(edit self, speaker: Size) {
   @open.push(number)
   @queue.push_back(Remark {
     speaker,
-    spoken: Stretch { from: @now, to: @now },
+    spoken: Interval { from: @now, to: @now },
     chain: Chain(id: number),
     silence_before,
   })
@@ -429,7 +429,7 @@ fn Player.retire_first(edit self) {
   prove every i in 1..before.size { @queue[i - 1] == before[i] }
   @retired += 1
   if @playing_since.take() is some(from) {
-    played = Stretch { from, to: @now }
+    played = Interval { from, to: @now }
     @played.push(Played {
       speaker: first.speaker,
       spoken: first.spoken,
@@ -520,7 +520,7 @@ fn list_loss(edit losses: List<Lost>, last: Size?, speaker: Size, now: Size) -> 
     return index
   }
 
-  losses.push(Lost { speaker, spoken: Stretch { from: now, to: now + 1 } })
+  losses.push(Lost { speaker, spoken: Interval { from: now, to: now + 1 } })
   losses.size - 1
 }
 

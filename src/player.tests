@@ -20,7 +20,7 @@ fn run(tracks: [Str], capacity: Size = 100, catch_up: Size = 8) -> (Text, Outcom
   (output.utf8_lossy(), player.finish())
 }
 
-fn stretch(from: Size, to: Size) -> Stretch { Stretch { from, to } }
+fn interval(from: Size, to: Size) -> Interval { Interval { from, to } }
 
 test "remarks that don't overlap play when they were spoken" {
   expect run([" abc     de", "    XY"]).0 == " abcXY   de"
@@ -31,9 +31,9 @@ test "overlapping remarks play whole, in the order they began" {
   expect output == "WXYZabc d"
   expect outcome.lost == []
   expect outcome.played == [
-    Played { speaker: 1, spoken: stretch(0, 4), played: stretch(0, 4), trimmed: 0 },
-    Played { speaker: 0, spoken: stretch(1, 4), played: stretch(4, 7), trimmed: 0 },
-    Played { speaker: 0, spoken: stretch(5, 6), played: stretch(8, 9), trimmed: 0 },
+    Played { speaker: 1, spoken: interval(0, 4), played: interval(0, 4), trimmed: 0 },
+    Played { speaker: 0, spoken: interval(1, 4), played: interval(4, 7), trimmed: 0 },
+    Played { speaker: 0, spoken: interval(5, 6), played: interval(8, 9), trimmed: 0 },
   ]
 }
 
@@ -45,14 +45,14 @@ test "a tie goes to whose speech comes first, and then to the first track" {
 test "a full pool loses from the waiting remark, and not from the one that's playing" {
   (output, outcome) = run([" abcdefgh", "UVWXYZ"], capacity: 3)
   expect output == "UVWXYZabfgh"
-  expect outcome.lost == [Lost { speaker: 0, spoken: stretch(3, 6) }]
+  expect outcome.lost == [Lost { speaker: 0, spoken: interval(3, 6) }]
 }
 
 test "a remark that's lost entirely is listed as lost, and not as played" {
   (output, outcome) = run(["abcdef", " XY Z"], capacity: 1)
   expect output == "abcdef" and outcome.played.size == 1
   expect outcome.lost
-    == [Lost { speaker: 1, spoken: stretch(1, 3) }, Lost { speaker: 1, spoken: stretch(4, 5) }]
+    == [Lost { speaker: 1, spoken: interval(1, 3) }, Lost { speaker: 1, spoken: interval(4, 5) }]
 }
 
 test "pauses are kept whole while nothing is waiting" {
@@ -82,5 +82,5 @@ test "the silence between remarks is shortened by the same limit" {
 test "a pause that meets a full pool is trimmed, and isn't listed as lost" {
   (output, outcome) = run(["abcdefg", " X--Y"], capacity: 2)
   expect output == "abcdefgX"
-  expect outcome.lost == [Lost { speaker: 1, spoken: stretch(4, 5) }]
+  expect outcome.lost == [Lost { speaker: 1, spoken: interval(4, 5) }]
 }

@@ -3,13 +3,13 @@
 import printf
 import unicode
 import ./conversation { Summary }
-import ./player { Outcome, Played, Stretch }
+import ./player { Outcome, Played, Interval }
 import ./sound { Format }
 
 // A remark that lasts longer than this may be a track's background noise.
 const max_remark_hundredths = 6000
 
-// Returns a table with a row for each remark and each lost stretch, in the order they began.
+// Returns a table with a row for each remark and each loss, in the order they began.
 pub fn listing(outcome: Outcome, names: [Text], format: Format) -> Text {
   var rows = List<(Size, List<Text>)>()
   for remark in outcome.played {
@@ -170,8 +170,8 @@ fn length(chunks: Size, format: Format) -> Text { "{seconds(format.hundredths(ch
 
 fn seconds(hundredths: Int) -> Text { "{hundredths / 100}.{(hundredths % 100).zero_pad(2)}" }
 
-fn times(stretch: Stretch, format: Format) -> Text {
-  "{clock_time(format.hundredths(stretch.from))}-{clock_time(format.hundredths(stretch.to))}"
+fn times(interval: Interval, format: Format) -> Text {
+  "{clock_time(format.hundredths(interval.from))}-{clock_time(format.hundredths(interval.to))}"
 }
 
 fn clock_time(hundredths: Int) -> Text {

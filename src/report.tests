@@ -3,17 +3,17 @@ import ./player { Lost }
 import ./sound { Rate }
 import ./threshold { Choice, Threshold }
 
-fn stretch(from: Size, to: Size) -> Stretch { Stretch { from, to } }
+fn interval(from: Size, to: Size) -> Interval { Interval { from, to } }
 
 fn summary_of(choice: Choice) -> Summary { Summary { threshold: Threshold(choice), leaks: none } }
 
-test "remarks and lost stretches are listed in the order they began" {
+test "remarks and losses are listed in the order they began" {
   outcome = Outcome {
     played: [
-      Played { speaker: 1, spoken: stretch(5, 6100), played: stretch(5, 6100), trimmed: 0 },
-      Played { speaker: 0, spoken: stretch(5999, 6500), played: stretch(6100, 6594), trimmed: 7 },
+      Played { speaker: 1, spoken: interval(5, 6100), played: interval(5, 6100), trimmed: 0 },
+      Played { speaker: 0, spoken: interval(5999, 6500), played: interval(6100, 6594), trimmed: 7 },
     ],
-    lost: [Lost { speaker: 0, spoken: stretch(300, 450) }],
+    lost: [Lost { speaker: 0, spoken: interval(300, 450) }],
   }
 
   expect listing(outcome, ["ann", "bo"], Format { rate: 8000, encoding: :signed16 }) == """
@@ -26,15 +26,15 @@ test "remarks and lost stretches are listed in the order they began" {
 }
 
 test "times don't drift where a chunk is a little over 10 ms" {
-  expect times(stretch(0, 360_000), Format { rate: 22_050, encoding: :signed16 })
+  expect times(interval(0, 360_000), Format { rate: 22_050, encoding: :signed16 })
     == "0:00.00-60:08.16"
 }
 
 test "a label has the played times in seconds, and says how late unless it's on time" {
   remarks = [
-    Played { speaker: 1, spoken: stretch(5, 6250), played: stretch(5, 6250), trimmed: 0 },
-    Played { speaker: 0, spoken: stretch(7, 500), played: stretch(6250, 6700), trimmed: 43 },
-    Played { speaker: 1, spoken: stretch(6699, 6704), played: stretch(6700, 6705), trimmed: 0 },
+    Played { speaker: 1, spoken: interval(5, 6250), played: interval(5, 6250), trimmed: 0 },
+    Played { speaker: 0, spoken: interval(7, 500), played: interval(6250, 6700), trimmed: 43 },
+    Played { speaker: 1, spoken: interval(6699, 6704), played: interval(6700, 6705), trimmed: 0 },
   ]
 
   expect labels(remarks, ["ann", "bo"], Format { rate: 8000, encoding: :signed16 }) == """
@@ -48,8 +48,8 @@ test "a label has the played times in seconds, and says how late unless it's on 
 test "a label is rounded as the list is, where a chunk is a little over 10 ms" {
   remark = Played {
     speaker: 0,
-    spoken: stretch(220, 360_000),
-    played: stretch(221, 360_000),
+    spoken: interval(220, 360_000),
+    played: interval(221, 360_000),
     trimmed: 1,
   }
 
@@ -59,7 +59,7 @@ test "a label is rounded as the list is, where a chunk is a little over 10 ms" {
 }
 
 fn check_label_names(name: Text) {
-  remark = Played { speaker: 0, spoken: stretch(0, 1), played: stretch(0, 1), trimmed: 0 }
+  remark = Played { speaker: 0, spoken: interval(0, 1), played: interval(0, 1), trimmed: 0 }
   format = Format { rate: 8000, encoding: :signed16 }
   label = labels([remark], [name], format)
   expect label.count("\t") == 2 and label.count("\n") == 1 and not label.contains("\r")
@@ -86,11 +86,11 @@ fn draw_outcome(edit rng: random.Rng, speakers: Size, format: Format) -> Outcome
       format.chunks_in(60s) - 2 + rng.below(4)
     }
 
-    spoken = stretch(from, from + chunks)
+    spoken = interval(from, from + chunks)
     if rng.below(4) == 0 {
       outcome.lost.push(Lost { speaker, spoken })
     } else {
-      played = stretch(from, from + 1)
+      played = interval(from, from + 1)
       outcome.played.push(Played { speaker, spoken, played, trimmed: rng.below(chunks) })
     }
   }
@@ -128,7 +128,7 @@ test "the first warnings name just the speakers with a played remark of over a m
 test "a remark's length is rounded before it's compared with a minute" {
   // At this rate, these are 60.0049s and 60.0158s.
   (chunks, count) = each((5515, 0), (5516, 1))
-  spoken = stretch(0, chunks)
+  spoken = interval(0, chunks)
   outcome = Outcome {
     played: [Played { speaker: 0, spoken, played: spoken, trimmed: 0 }],
     lost: [],

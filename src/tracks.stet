@@ -10,7 +10,7 @@ pub data Mismatch { name: Text, found: Format, expected: Format }
 
 pub type Tracks {
   pub readonly names: List<Text> = [],
-  pub readonly stretch: List<Chunks> = [],  // What was last read, oldest first.
+  pub readonly batch: List<Chunks> = [],  // What was last read, oldest first.
   recordings: List<Recording> = [],
   has_ended: Bool = false,
 }
@@ -37,18 +37,18 @@ pub fn Tracks.add(edit self, take reader: io.Reader, name: Str) {
 pub fn Tracks.read(edit self, most: Size) -> Bool {
   var size = 0
   while size < most and not @has_ended {
-    if size == @stretch.size { @stretch.push(List.filled(@names.size, List<u8>())) }
+    if size == @batch.size { @batch.push(List.filled(@names.size, List<u8>())) }
     if @read_chunks(size) { size += 1 } else { @has_ended = true }
   }
 
-  @stretch.truncate(size)
+  @batch.truncate(size)
   size > 0
 }
 
 // Reads just one chunk of each track, since a program that writes several pipes would be stuck if
 // one were read far ahead. Returns false once they've all ended.
 fn Tracks.read_chunks(edit self, at: Size) -> Bool {
-  edit chunks = @stretch[at]
+  edit chunks = @batch[at]
   var first = 0
   for edit input in @recordings {
     end = first + input.layout.channels

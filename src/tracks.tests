@@ -15,7 +15,7 @@ fn read_channels(file: [u8], most: Size = 1) -> List<List<u8>> {
   tracks.add(io.reader("in.wav"), "in.wav")
   var found = List.filled(tracks.names.size, List<u8>())
   while tracks.read(most) {
-    for chunks in tracks.stretch {
+    for chunks in tracks.batch {
       for channel, chunk in chunks { found[channel].extend(chunk) }
     }
   }
@@ -133,7 +133,7 @@ test "a track is read whole or refused, whatever size its header gives" (
   }
 }
 
-test "only the last stretch is short, and a track that has ended has empty chunks in it" {
+test "only the last batch is short, and a track that has ended has empty chunks in it" {
   var tracks = Tracks(), sizes = List<List<List<Int>>>()
   for (name, size) in [("ann", 15), ("bo", 43)] {
     header = wav.header(Format { rate: 1000, encoding: :unsigned8 }, size)
@@ -142,7 +142,7 @@ test "only the last stretch is short, and a track that has ended has empty chunk
   }
 
   while tracks.read(2) {
-    sizes.push(tracks.stretch.map(chunks => chunks.map(chunk => chunk.size)))
+    sizes.push(tracks.batch.map(chunks => chunks.map(chunk => chunk.size)))
   }
 
   expect sizes == [[[10, 10], [5, 10]], [[0, 10], [0, 10]], [[0, 3]]]

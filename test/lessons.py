@@ -73,8 +73,8 @@ def judge(powers, thresholds, margin):
     return speech, leaks
 
 
-def chunks_in(stretch):
-    times = (time.split(":") for time in stretch.split("-"))
+def chunks_in(interval):
+    times = (time.split(":") for time in interval.split("-"))
     return [round((int(minutes) * 60 + float(seconds)) * 100) for minutes, seconds in times]
 
 

@@ -52,8 +52,8 @@ def save(path, channels):
         file.writeframes(frames)
 
 
-def samples_in(stretch):
-    times = (time.split(":") for time in stretch.split("-"))
+def samples_in(interval):
+    times = (time.split(":") for time in interval.split("-"))
     return [round((int(minutes) * 60 + float(seconds)) * RATE) for minutes, seconds in times]
 
 
@@ -85,7 +85,7 @@ for row in rows:
     for word in words:
         at = output.index(word.tobytes(), at, 2 * end) + 2 * len(word)
 
-# The labels change nothing else, and cover just the stretches that were checked above.
+# The labels change nothing else, and cover just the intervals that were checked above.
 command[-1:] = ["labeled.wav", "--labels"]
 labeled = subprocess.run(command, capture_output=True, text=True)
 assert (labeled.returncode, labeled.stdout, labeled.stderr) == (0, result.stdout, "")

@@ -6,7 +6,7 @@ import server/scenarios { read_file, read_file_bytes, remove_file, run_command, 
 import ../conversation { Conversation, Settings }
 import ../detector { Timing }
 import ../main { with_tool }
-import ../player { Outcome, Stretch }
+import ../player { Outcome, Interval }
 import ../samples { wav_file }
 import ../sound { Encoding, Format }
 import ../threshold { Choice }
@@ -57,8 +57,8 @@ fn seconds(chunks: Int, rate: Int) -> Text {
 }
 
 // These conversations are over within ten seconds.
-fn span(stretch: Stretch, rate: Int) -> Text {
-  "0:0{seconds(stretch.from, rate)}-0:0{seconds(stretch.to, rate)}"
+fn span(interval: Interval, rate: Int) -> Text {
+  "0:0{seconds(interval.from, rate)}-0:0{seconds(interval.to, rate)}"
 }
 
 // Reads the labels off the list's rows, which have one space between their columns.

@@ -108,7 +108,7 @@ test "a lead-in is rounded up to chunks, and one more of silence ends a remark" 
   })
 }
 
-test "when the pool fills, the lost stretch and its speaker are listed" with scenarios {
+test "when the pool fills, the loss and its speaker are listed" with scenarios {
   with_tool(() => {
     stdout = """
       speaker  spoken           played            late  trimmed
