@@ -1,7 +1,7 @@
 // The whole path from the speakers' sound to the output: a threshold and a detector for each, one
 // leak finder, and one player.
 
-import ./detector { Detector, Label, Sound, Timing }
+import ./detector { Detector, Role, Sound, Timing }
 import ./history { Piece }
 import ./leaks { LeakFinder, Margin, Verdict }
 import ./pace { Pace }
@@ -44,7 +44,7 @@ pub type Conversation {
     each.timing == @detectors[0].timing
       and each.track.size == @detectors[0].track.size
       and each.popped() == min(each.track.size, @player.output.size)
-      and is_labeled_by(each, @player.tracks[speaker])
+      and all_come_from(each, @player.tracks[speaker])
   }
 
   // They take for speech just what's left once the leaks have been found.
@@ -64,14 +64,14 @@ pub type Conversation {
       and every speaker, each in @thresholds { each.choice == (old @thresholds)[speaker].choice }
   }
 
-// This is the detector's own chunk for that time, with its right label, or is idle after its end.
-spec fn comes_from(source: Detector, time: Int, label: Label, chunk: [u8]) -> Bool {
-  given = source.track.get(time) else return label is :idle
-  chunk == given.chunk and label.fits(source.track, time, source.timing)
+// This is the detector's own chunk for that time, with its right role, or is idle after its end.
+spec fn comes_from(source: Detector, time: Int, role: Role, chunk: [u8]) -> Bool {
+  given = source.track.get(time) else return role is :idle
+  chunk == given.chunk and role.fits(source.track, time, source.timing)
 }
 
-spec fn is_labeled_by(source: Detector, pieces: [Piece]) -> Bool {
-  every time, piece in pieces { comes_from(source, time, piece.label, piece.chunk) }
+spec fn all_come_from(source: Detector, pieces: [Piece]) -> Bool {
+  every time, piece in pieces { comes_from(source, time, piece.role, piece.chunk) }
 }
 
 // What's true until the tracks end: each detector holds as much as it has to look ahead.
@@ -107,7 +107,7 @@ pub fn Conversation.new(speakers: Size, format: Format, settings: Settings) -> C
     leaks: LeakFinder(speakers, settings.leak),
     verdicts: List.filled(speakers, Verdict.quiet),
     detectors: List.filled_by(speakers, _ => Detector(settings.timing)),
-    heard: List.filled(speakers, Heard { label: :idle, chunk: silence }),
+    heard: List.filled(speakers, Heard { role: :idle, chunk: silence }),
     player: Player(speakers, waiting, pace, format.encoding.silent_byte),
     scratch: silence,
   }
@@ -258,7 +258,7 @@ pub fn Conversation.finish<E>(take self, write: fn([u8]) fails E) -> Outcome fai
   claim if succeeds { history.is_faithful(result, @format.encoding.silent_byte) }
   claim if succeeds {
     result.tracks.size == @detectors.size and every speaker, each in @detectors {
-      result.tracks[speaker].size >= each.track.size and is_labeled_by(each, result.tracks[speaker])
+      result.tracks[speaker].size >= each.track.size and all_come_from(each, result.tracks[speaker])
     }
   }
 
@@ -335,11 +335,11 @@ fn Conversation.tick(edit self) {
     }
 
     invariant every i in 0..speaker {
-      comes_from(@detectors[i], now, @heard[i].label, @heard[i].chunk)
+      comes_from(@detectors[i], now, @heard[i].role, @heard[i].chunk)
     }
 
     edit detector = @detectors[speaker]
-    heard.label = if detector.is_empty() { :idle } else { detector.pop(edit heard.chunk) }
+    heard.role = if detector.is_empty() { :idle } else { detector.pop(edit heard.chunk) }
   }
 
   @player.tick(@heard, edit @scratch)

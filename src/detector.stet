@@ -1,7 +1,7 @@
 // Finds the remarks in one speaker's track.
 //
 // What a silent chunk is depends on what follows it, so chunks pass through a delay line, and are
-// labeled as they leave. A remark is a run of chunks that aren't idle:
+// given their roles as they leave. A remark is a run of chunks that aren't idle:
 //
 //   idle | lead-in, speech, tail, pause, lead-in, speech, tail | idle
 
@@ -15,14 +15,14 @@ pub data Timing {
 // The longest silence that can lie inside a remark, and so how far a detector looks ahead.
 pub fn Timing.reach(self) -> Int { @tail + @max_pause + @lead_in }
 
-// A lead-in holds the number of chunks until its speech.
-pub type Label = speech | lead_in(Size) | tail | pause | idle
+// The part that a chunk has in a remark. A lead-in holds the number of chunks until its speech.
+pub type Role = speech | lead_in(Size) | tail | pause | idle
 
 // Whether a chunk has to be played as it is. The others may be left out, to catch up.
-pub fn Label.is_protected(self) -> Bool { self is :speech | :lead_in(_) | :tail }
+pub fn Role.is_protected(self) -> Bool { self is :speech | :lead_in(_) | :tail }
 
 // For a remark's first chunk, this is how far off its speech is.
-pub fn Label.until_speech(self) -> Size {
+pub fn Role.until_speech(self) -> Size {
   if self is :lead_in(until) { until } else { 0 }
 }
 
@@ -41,8 +41,8 @@ spec fn is_between_speech(track: [Sound], time: Int, longest: Int) -> Bool {
   }
 }
 
-// What each label means, in terms of the whole track.
-pub spec fn Label.fits(self, track: [Sound], time: Int, timing: Timing) -> Bool {
+// What each role means, in terms of the whole track.
+pub spec fn Role.fits(self, track: [Sound], time: Int, timing: Timing) -> Bool {
   Timing { lead_in, tail, max_pause } = timing
   if has_speech(track, time, time) { return self is :speech }
   if has_speech(track, time, time + lead_in) {
@@ -55,21 +55,21 @@ pub spec fn Label.fits(self, track: [Sound], time: Int, timing: Timing) -> Bool 
   self is :idle
 }
 
-// A full detector has seen all that could affect a label.
-pub proof fn later_sound_changes_no_label(
-  label: Label,
+// A full detector has seen all that could affect a role.
+pub proof fn later_sound_changes_no_role(
+  role: Role,
   track: [Sound],
   longer: [Sound],
   time: Int,
   timing: Timing,
 ) {
-  require label.fits(track, time, timing),
+  require role.fits(track, time, timing),
     track.is_prefix_of(longer),
     time + timing.reach() < track.size
 
-  about label.fits(track, time, timing), label.fits(longer, time, timing)
+  about role.fits(track, time, timing), role.fits(longer, time, timing)
 
-  claim label.fits(longer, time, timing)
+  claim role.fits(longer, time, timing)
 }
 
 pub type Detector {
@@ -106,7 +106,7 @@ pub fn Detector.new(timing: Timing) -> Detector {
   Detector { timing, delayed: Deque(), is_speech: Deque(), silent_ahead: 0, since_speech: none }
 }
 
-// A full detector has seen far enough ahead to label its oldest chunk.
+// A full detector has seen far enough ahead to know its oldest chunk's role.
 pub fn Detector.is_full(self) -> Bool {
   claim result == (@track.size > @popped() + @timing.reach())
 
@@ -126,9 +126,9 @@ pub fn Detector.push(edit self, chunk: [u8], is_speech: Bool) {
   @track = proof_only(@track + [Sound { chunk, is_speech }])
 }
 
-// Moves the oldest chunk into `out`, and returns its label. Call this when the detector is full, or
+// Moves the oldest chunk into `out`, and returns its role. Call this when the detector is full, or
 // once the track has ended.
-pub fn Detector.pop(edit self, edit out: [u8]) -> Label {
+pub fn Detector.pop(edit self, edit out: [u8]) -> Role {
   require not @is_empty()
 
   spec time = old @popped()
@@ -157,14 +157,14 @@ pub fn Detector.pop(edit self, edit out: [u8]) -> Label {
     return :speech
   }
 
-  label = label_silence(@timing, @since_speech, until_speech)
+  role = role_of_silence(@timing, @since_speech, until_speech)
   if @since_speech is some(since) { @since_speech = since + 1 }
   @silent_ahead -= 1
-  label
+  role
 }
 
-// Labels a silent chunk by its distances from the nearest speech on each side.
-fn label_silence(timing: Timing, since_speech: Size?, until_speech: Size?) -> Label {
+// Finds a silent chunk's role by its distances from the nearest speech on each side.
+fn role_of_silence(timing: Timing, since_speech: Size?, until_speech: Size?) -> Role {
   match (since_speech, until_speech) {
     (_, some(until)) if until <= timing.lead_in => :lead_in(until)
     (some(since), _) if since <= timing.tail => :tail

@@ -1,13 +1,13 @@
 // What it means for the list and the output to be true to what was said. All of this is for proofs,
 // and none of it is built. A speaker's track has a piece for each tick.
 
-import ./detector { Label }
+import ./detector { Role }
 import ./player { Lost, Outcome, Played, Interval }
 
 pub type Fate = kept | trimmed | lost | ignored
 
 // One chunk of a speaker's track, and what the player did with it.
-pub spec data Piece { label: Label, chunk: List<u8>, fate: Fate }
+pub spec data Piece { role: Role, chunk: List<u8>, fate: Fate }
 
 // All that a finished player promises.
 pub spec fn is_faithful(outcome: Outcome, silent_byte: u8) -> Bool {
@@ -27,7 +27,7 @@ pub spec fn is_faithful(outcome: Outcome, silent_byte: u8) -> Bool {
 
 // Only a pause is trimmed, and only what's outside every remark is ignored.
 pub spec fn Piece.is_fair(self) -> Bool {
-  match @label {
+  match @role {
     :speech | :lead_in(_) | :tail => @fate is :kept | :lost
     :pause => @fate is :kept | :trimmed
     :idle => @fate is :ignored
@@ -71,14 +71,14 @@ pub spec fn are_played_once(rows: [Played]) -> Bool {
 // The interval starts where a remark does, and has nothing from outside that remark.
 pub spec fn starts_remark(track: [Piece], spoken: Interval) -> Bool {
   spoken.from <= spoken.to <= track.size
-    and (spoken.from == 0 or track[spoken.from - 1].label is :idle)
-    and every time in spoken.from..spoken.to { track[time].label is not :idle }
+    and (spoken.from == 0 or track[spoken.from - 1].role is :idle)
+    and every time in spoken.from..spoken.to { track[time].role is not :idle }
 }
 
 pub spec fn is_whole_remark(track: [Piece], spoken: Interval) -> Bool {
   starts_remark(track, spoken)
     and spoken.from < spoken.to < track.size
-    and track[spoken.to].label is :idle
+    and track[spoken.to].role is :idle
 }
 
 // The chunks that were kept, in the order that they were spoken.

@@ -195,7 +195,7 @@ fn check_labels(options: Options) -> LabelsFile {
 // The track has to be saved by now, since until then a link between its name and the labels' may
 // lead to nothing.
 fn try_to_save_labels(path: Path, playback: Playback, out: Path) -> LabelsFile {
-  lines = report.labels(playback.outcome.played, playback.names, playback.format)
+  lines = report.label_lines(playback.outcome.played, playback.names, playback.format)
   {
     if io.is_same_file(path, out) { return not_saved(path, "it's the same file as --out") }
     if redirection_to(path) is some(problem) { return not_saved(path, problem) }

@@ -5,15 +5,15 @@
 
 part player_terms
 
-import ./detector { Label }
+import ./detector { Role }
 import ./history { Fate, Piece }
 import ./pace { Pace }
 import ./pool { Chain, Pool }
 
 // One speaker's chunk for this tick.
-pub data Heard { label: Label, chunk: List<u8> }
+pub data Heard { role: Role, chunk: List<u8> }
 
-const nothing = Heard { label: :idle, chunk: [] }
+const nothing = Heard { role: :idle, chunk: [] }
 
 // The chunks from `from` up to, but not including, `to`.
 pub data Interval { from: Size, to: Size }
@@ -149,7 +149,7 @@ pub type Player {
 
   // Each remark runs from one idle chunk to the next, and each chunk that's kept is in a remark.
   claim every speaker, track in @tracks {
-    @is_talking[speaker] or track.size == 0 or track[track.size - 1].label is :idle
+    @is_talking[speaker] or track.size == 0 or track[track.size - 1].role is :idle
   }
   claim every i in 0..@queue.size {
     spec (track, spoken) = (@tracks[@queue[i].speaker], @queue[i].spoken)
@@ -313,13 +313,13 @@ pub fn Player.finish(take self) -> Outcome {
   Outcome { played: @played, lost: @lost, tracks: @tracks, output: @output }
 }
 
-spec fn Heard.piece(self, fate: Fate) -> Piece { Piece { label: @label, chunk: @chunk, fate } }
+spec fn Heard.piece(self, fate: Fate) -> Piece { Piece { role: @role, chunk: @chunk, fate } }
 
 fn Player.end_remarks(edit self, heard: [Heard]) {
   proved require heard.size == @tracks.size, @is_ready()
 
   claim every speaker, each in heard {
-    if each.label is :idle {
+    if each.role is :idle {
       adds((old @tracks)[speaker], @tracks[speaker], each) and not @is_talking[speaker]
     } else {
       @tracks[speaker] == (old @tracks)[speaker]
@@ -328,9 +328,9 @@ fn Player.end_remarks(edit self, heard: [Heard]) {
 
   @tracks = proof_only(with_idle(@tracks, heard, @is_talking))
   for position in reverse 0..@open.size {
-    invariant every i in position..@open.size { heard[@speaker_of(@open[i])].label is not :idle }
+    invariant every i in position..@open.size { heard[@speaker_of(@open[i])].role is not :idle }
     invariant every speaker, each in heard {
-      if each.label is :idle and not @is_talking[speaker] {
+      if each.role is :idle and not @is_talking[speaker] {
         adds((old @tracks)[speaker], @tracks[speaker], each)
       } else {
         @tracks[speaker] == (old @tracks)[speaker]
@@ -338,7 +338,7 @@ fn Player.end_remarks(edit self, heard: [Heard]) {
     }
 
     speaker = @queue[@open[position] - @retired].speaker
-    if heard[speaker].label is :idle {
+    if heard[speaker].role is :idle {
       @open.remove(position)
       @is_talking[speaker] = false
       @tracks = proof_only(
@@ -351,11 +351,11 @@ fn Player.end_remarks(edit self, heard: [Heard]) {
 fn Player.begin_remarks(edit self, heard: [Heard]) {
   proved require heard.size == @tracks.size
   proved require every speaker, each in heard {
-    each.label is :idle or @tracks[speaker].size == @now
+    each.role is :idle or @tracks[speaker].size == @now
   }
 
   claim every speaker, each in heard {
-    @is_talking[speaker] == ((old @is_talking)[speaker] or each.label is not :idle)
+    @is_talking[speaker] == ((old @is_talking)[speaker] or each.role is not :idle)
   }
 
   beginning = beginners(heard, @is_talking)
@@ -372,7 +372,7 @@ fn beginners(heard: [Heard], is_talking: [Bool]) -> List<Size> {
 
   claim every speaker in result { speaker < heard.size }
   claim every speaker, each in heard {
-    result.has(speaker) == (each.label is not :idle and not is_talking[speaker])
+    result.has(speaker) == (each.role is not :idle and not is_talking[speaker])
   }
 
   claim every j in 0..result.size {
@@ -385,11 +385,11 @@ fn beginners(heard: [Heard], is_talking: [Bool]) -> List<Size> {
       later < speaker and every i in 0..j { beginning[i] < later }
     }
 
-    if each.label is not :idle and not is_talking[speaker] { beginning.push(speaker) }
+    if each.role is not :idle and not is_talking[speaker] { beginning.push(speaker) }
   }
 
   // The start of the tracks cuts lead-ins short, so there the speech decides who began first.
-  beginning.sort_by(speaker => heard[speaker].label.until_speech())
+  beginning.sort_by(speaker => heard[speaker].role.until_speech())
   beginning
 }
 
@@ -444,10 +444,10 @@ fn Player.store(edit self, index: Size, heard: [Heard]) {
   require index < @queue.size, @queue[index].speaker < heard.size
 
   spec speaker = (old @queue)[index].speaker
-  spec is_protected = heard[speaker].label is not :pause | :idle
+  spec is_protected = heard[speaker].role is not :pause | :idle
   spec has_room = old @pool.used < old @pool.capacity
 
-  proved require heard[speaker].label is not :idle, @tracks[speaker].size == @now
+  proved require heard[speaker].role is not :idle, @tracks[speaker].size == @now
   proved require @open.has(@retired + index)
   proved require if index == 0 and @queue[0].chain.size == 0 { has_room }
 
@@ -478,7 +478,7 @@ fn Player.store(edit self, index: Size, heard: [Heard]) {
   edit remark = @queue[index]
   remark.spoken.to = @now + 1
   latest = heard[remark.speaker]
-  remark.pause_size = if latest.label.is_protected() { 0 } else { remark.pause_size + 1 }
+  remark.pause_size = if latest.role.is_protected() { 0 } else { remark.pause_size + 1 }
 
   // A remark that has caught up with its speaker can't get any further ahead.
   has_caught_up = index == 0 and remark.chain.size == 0

@@ -1,5 +1,5 @@
 // A track is drawn with a character for each chunk, which is also the chunk's one byte.
-table label_of(symbol: u8) -> Label {
+table role_of(symbol: u8) -> Role {
   ' '  => :idle
   '-'  => :pause
   '>'  => :tail
@@ -13,7 +13,7 @@ fn run(tracks: [Str], capacity: Size = 100, catch_up: Size = 8) -> (Text, Outcom
   var output = List<u8>(), out = [u8(0)]
   while tracks.any(track => output.size < track.size) or player.backlog() > 0 {
     symbols = tracks.map(track => track.get(output.size) else ' ')
-    player.tick(symbols.map(symbol => Heard { label: label_of(symbol), chunk: [symbol] }), edit out)
+    player.tick(symbols.map(symbol => Heard { role: role_of(symbol), chunk: [symbol] }), edit out)
     output.extend(out)
   }
 

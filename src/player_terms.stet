@@ -27,7 +27,7 @@ spec fn with_idle(tracks: [List<Piece>], heard: [Heard], is_talking: [Bool]) -> 
   require tracks.size == heard.size, is_talking.size == heard.size
 
   range_list(0, heard.size).map(speaker => {
-    is_idle = heard[speaker].label is :idle and not is_talking[speaker]
+    is_idle = heard[speaker].role is :idle and not is_talking[speaker]
     if is_idle { tracks[speaker] + [heard[speaker].piece(:ignored)] } else { tracks[speaker] }
   })
 }
@@ -36,5 +36,5 @@ spec fn with_idle(tracks: [List<Piece>], heard: [Heard], is_talking: [Bool]) -> 
 spec fn goes_first(heard: [Heard], speaker: Size, other: Size) -> Bool {
   require speaker < heard.size, other < heard.size
 
-  (heard[speaker].label.until_speech(), speaker) < (heard[other].label.until_speech(), other)
+  (heard[speaker].role.until_speech(), speaker) < (heard[other].role.until_speech(), other)
 }

@@ -38,12 +38,12 @@ pub fn listing(outcome: Outcome, names: [Text], format: Format) -> Text {
 }
 
 // Returns a line for each played remark, with its start, its end and its title between tabs.
-pub fn labels(remarks: [Played], names: [Text], format: Format) -> Text {
+pub fn label_lines(remarks: [Played], names: [Text], format: Format) -> Text {
   shown_names = names.map(as_listed)
   var lines = ""
-  for region in regions(remarks, format) {
-    lines.add("{seconds(region.from)}\t{seconds(region.to)}\t{shown_names[region.speaker]}")
-    if region.late > 0 { lines.add(" ({seconds(region.late)}s late)") }
+  for label in labels_for(remarks, format) {
+    lines.add("{seconds(label.from)}\t{seconds(label.to)}\t{shown_names[label.speaker]}")
+    if label.late > 0 { lines.add(" ({seconds(label.late)}s late)") }
     lines.add("\n")
   }
 
@@ -51,9 +51,9 @@ pub fn labels(remarks: [Played], names: [Text], format: Format) -> Text {
 }
 
 // What one label says, in hundredths of a second.
-data Region { speaker: Size, from: Int, to: Int, late: Int }
+data Label { speaker: Size, from: Int, to: Int, late: Int }
 
-fn regions(remarks: [Played], format: Format) -> List<Region> {
+fn labels_for(remarks: [Played], format: Format) -> List<Label> {
   // Each remark has one, in the same order, with its speaker and its place in the output.
   claim result.size == remarks.size and every i, remark in remarks {
     result[i].speaker == remark.speaker
@@ -73,7 +73,7 @@ fn regions(remarks: [Played], format: Format) -> List<Region> {
     if remark.played.from < remark.played.to { result[i].from < result[i].to }
   }
 
-  remarks.map(remark => Region {
+  remarks.map(remark => Label {
     speaker: remark.speaker,
     from: format.hundredths(remark.played.from),
     to: format.hundredths(remark.played.to),

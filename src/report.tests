@@ -37,7 +37,7 @@ test "a label has the played times in seconds, and says how late unless it's on 
     Played { speaker: 1, spoken: interval(6699, 6704), played: interval(6700, 6705), trimmed: 0 },
   ]
 
-  expect labels(remarks, ["ann", "bo"], Format { rate: 8000, encoding: :signed16 }) == """
+  expect label_lines(remarks, ["ann", "bo"], Format { rate: 8000, encoding: :signed16 }) == """
     0.05\t62.50\tbo
     62.50\t67.00\tann (62.43s late)
     67.00\t67.05\tbo (0.01s late)
@@ -54,14 +54,14 @@ test "a label is rounded as the list is, where a chunk is a little over 10 ms" {
   }
 
   // The start is rounded up and the spoken start down, but it's still one chunk late.
-  expect labels([remark], ["ann"], Format { rate: 22_050, encoding: :signed16 })
+  expect label_lines([remark], ["ann"], Format { rate: 22_050, encoding: :signed16 })
     == "2.22\t3608.16\tann (0.01s late)\n"
 }
 
 fn check_label_names(name: Text) {
   remark = Played { speaker: 0, spoken: interval(0, 1), played: interval(0, 1), trimmed: 0 }
   format = Format { rate: 8000, encoding: :signed16 }
-  label = labels([remark], [name], format)
+  label = label_lines([remark], [name], format)
   expect label.count("\t") == 2 and label.count("\n") == 1 and not label.contains("\r")
 
   shown = label.trim_prefix("0.00\t0.01\t").trim_suffix("\n")
