@@ -48,10 +48,10 @@ pub type Conversation {
   }
 
   // They take for speech just what's left once the leaks have been found.
-  claim @leaks.history.size == @detectors[0].track.size
+  claim @leaks.all_verdicts.size == @detectors[0].track.size
   claim every speaker, each in @detectors {
     every time, said in each.track {
-      said.is_speech == (@leaks.history[time][speaker] is :speech(_))
+      said.is_speech == (@leaks.all_verdicts[time][speaker] is :speech(_))
     }
   }
 
@@ -176,7 +176,7 @@ pub fn Conversation.hear<E>(edit self, chunks: [List<u8>], write: fn([u8]) fails
   }
 
   // A chunk is speech or a leak exactly when it reaches its own speaker's threshold.
-  claim identical(@leaks.history, old @leaks.history + [@verdicts])
+  claim identical(@leaks.all_verdicts, old @leaks.all_verdicts + [@verdicts])
   claim every speaker, chunk in chunks {
     identical(@verdicts[speaker].power(), loud_power(chunk, @format, @thresholds[speaker]))
   }
@@ -242,7 +242,7 @@ pub fn Conversation.summaries(self) -> List<Summary> {
   claim result.size == @thresholds.size and every speaker, each in result {
     identical(each.threshold, @thresholds[speaker])
       and (each.leaks is none) == (@leaks.ratio is none)
-      and (each.leaks else 0) == leaks.count_leaks(@leaks.history, speaker)
+      and (each.leaks else 0) == leaks.count_leaks(@leaks.all_verdicts, speaker)
   }
 
   List.filled_by(@thresholds.size, speaker => Summary {
@@ -282,12 +282,12 @@ pub fn Conversation.finish<E>(take self, write: fn([u8]) fails E) -> Outcome fai
   // No voice vanishes as a leak: whatever reached its threshold is heard or listed as lost, or else
   // another's louder speech from just before it is.
   claim if succeeds {
-    every time, verdicts in @leaks.history {
+    every time, verdicts in @leaks.all_verdicts {
       every speaker, verdict in verdicts {
         match verdict {
           :quiet => true
           :speech(_) => @is_accounted_for(result, speaker, time)
-          :leak(power) => any at, sources in @leaks.history {
+          :leak(power) => any at, sources in @leaks.all_verdicts {
             time - 10 <= at <= time and any other, source in sources {
               other != speaker
                 and source is :speech(louder)

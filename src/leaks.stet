@@ -20,19 +20,19 @@ pub type LeakFinder {
   pub readonly ratio: F64?,  // The margin as a ratio of powers. With none, nothing is a leak.
   pub readonly counts: List<Size>,  // How many of each speaker's chunks were leaks.
   recent: Deque<List<Verdict>> = Deque(),  // Everyone's last few verdicts, oldest first.
-  pub readonly history: ProofOnly<List<List<Verdict>>> = proof_only([]),  // All of their verdicts.
+  pub readonly all_verdicts: ProofOnly<List<List<Verdict>>> = proof_only([]),
 }
-  claim every verdicts in @history { verdicts.size == @counts.size }
-  claim every speaker, count in @counts { count == count_leaks(@history, speaker) }
-  claim are_right(@history, @ratio)
+  claim every verdicts in @all_verdicts { verdicts.size == @counts.size }
+  claim every speaker, count in @counts { count == count_leaks(@all_verdicts, speaker) }
+  claim are_right(@all_verdicts, @ratio)
 
-  claim @recent.size == if @ratio is none { 0 } else { min(@history.size, max_delay) }
-  claim every time in @history.size - @recent.size..@history.size {
-    identical(@recent[time - (@history.size - @recent.size)], @history[time])
+  claim @recent.size == if @ratio is none { 0 } else { min(@all_verdicts.size, max_delay) }
+  claim every time in @all_verdicts.size - @recent.size..@all_verdicts.size {
+    identical(@recent[time - (@all_verdicts.size - @recent.size)], @all_verdicts[time])
   }
 
-pub spec fn count_leaks(history: [List<Verdict>], speaker: Int) -> Int {
-  history.count(verdicts => verdicts.get(speaker) is some(:leak(_)))
+pub spec fn count_leaks(all_verdicts: [List<Verdict>], speaker: Int) -> Int {
+  all_verdicts.count(verdicts => verdicts.get(speaker) is some(:leak(_)))
 }
 
 // Whether another speaker has speech among these that's louder than `power` by the ratio.
@@ -44,24 +44,24 @@ pub spec fn has_source(verdicts: [Verdict], speaker: Int, power: F64, ratio: F64
 
 // Whether there's such speech in the same chunk, or in one of the 10 before it.
 pub spec fn is_leak(
-  history: [List<Verdict>],
+  all_verdicts: [List<Verdict>],
   time: Int,
   speaker: Int,
   power: F64,
   ratio: F64?,
 ) -> Bool {
-  ratio is some(least) and any at, verdicts in history {
+  ratio is some(least) and any at, verdicts in all_verdicts {
     time - 10 <= at <= time and has_source(verdicts, speaker, power, least)
   }
 }
 
-pub spec fn are_right(history: [List<Verdict>], ratio: F64?) -> Bool {
-  every time, verdicts in history {
+pub spec fn are_right(all_verdicts: [List<Verdict>], ratio: F64?) -> Bool {
+  every time, verdicts in all_verdicts {
     every speaker, verdict in verdicts {
       match verdict {
         :quiet => true
-        :speech(power) => not is_leak(history, time, speaker, power, ratio)
-        :leak(power) => is_leak(history, time, speaker, power, ratio)
+        :speech(power) => not is_leak(all_verdicts, time, speaker, power, ratio)
+        :leak(power) => is_leak(all_verdicts, time, speaker, power, ratio)
       }
     }
   }
@@ -76,7 +76,7 @@ pub spec fn Verdict.power(self) -> F64? {
 }
 
 pub fn LeakFinder.new(speakers: Size, margin: Margin?) -> LeakFinder {
-  claim result.history.size == 0 and result.counts.size == speakers
+  claim result.all_verdicts.size == 0 and result.counts.size == speakers
   claim identical(result.ratio, margin.map(ratio_of))
 
   LeakFinder { ratio: margin.map(ratio_of), counts: List.filled(speakers, 0) }
@@ -89,7 +89,7 @@ pub fn LeakFinder.mark(edit self, edit verdicts: [Verdict]) {
   require verdicts.size == @counts.size
   proved require every verdict in verdicts { verdict is not :leak(_) }
 
-  claim identical(@history, old @history + [verdicts]) and identical(@ratio, old @ratio)
+  claim identical(@all_verdicts, old @all_verdicts + [verdicts]) and identical(@ratio, old @ratio)
   claim @counts.size == old @counts.size
   claim every speaker, verdict in verdicts {
     identical(verdict.power(), (old verdicts)[speaker].power())
@@ -109,7 +109,7 @@ pub fn LeakFinder.mark(edit self, edit verdicts: [Verdict]) {
     @recent.push_back(verdicts)
   }
 
-  @history = proof_only(@history + [verdicts])
+  @all_verdicts = proof_only(@all_verdicts + [verdicts])
 }
 
 // Marks the leaks of recent speech, and of the speech that's among the verdicts themselves.
