@@ -6,12 +6,12 @@ import cli
 import file_trees
 import io
 import sockets
-import system
 import ./conversation { Conversation, Settings, Summary }
 import ./detector { Timing }
 import ./leaks { Margin }
 import ./output
 import ./player { Outcome }
+import ./printable
 import ./recording { Unusable }
 import ./report
 import ./sound { Format, Span }
@@ -128,13 +128,13 @@ fn Refusal.message(self) -> LogLine {
   match self {
     :out_is_a_track => "--out is one of the tracks"
     :labels_are_a_track(name) => {
-      "the labels' file {system.unquoted_line(name)} is one of the tracks, {advice}"
+      "the labels' file {printable.in_message(name)} is one of the tracks, {advice}"
     }
     :one_exists(name) => {
-      "{system.unquoted_line(name)} already exists, {advice}, or add --force to replace it"
+      "{printable.in_message(name)} already exists, {advice}, or add --force to replace it"
     }
     :both_exist(out, labels) => {
-      names: LogLine = "{system.unquoted_line(out)} and {system.unquoted_line(labels)}"
+      names: LogLine = "{printable.in_message(out)} and {printable.in_message(labels)}"
       "{names} already exist, {advice}, or add --force to replace them"
     }
   }
@@ -275,11 +275,11 @@ fn print_report(playback: Playback) {
   })
 
   for warning in report.warnings(outcome, summaries, names, format) {
-    Log.line("one-voice: {system.unquoted_line(warning)}")
+    Log.line("one-voice: {printable.in_message(warning)}")
   }
 }
 
-fn report_error(message: Str) -> u8 { io.report(1, "one-voice: {system.unquoted_line(message)}") }
+fn report_error(message: Str) -> u8 { io.report(1, "one-voice: {printable.in_message(message)}") }
 
 fn wrong_count(speakers: Size) -> LogLine {
   "--threshold needs one value, or one for each speaker ({speakers})"

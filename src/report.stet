@@ -1,9 +1,9 @@
 // The list of what was played, how late, and what was lost, and the labels for an audio editor.
 
-import printf
 import unicode
 import ./conversation { Summary }
 import ./player { Outcome, Played, Interval }
+import ./printable
 import ./sound { Format }
 
 // A remark that lasts longer than this may be a track's background noise.
@@ -39,7 +39,7 @@ pub fn listing(outcome: Outcome, names: [Text], format: Format) -> Text {
 
 // Returns a line for each played remark, with its start, its end and its title between tabs.
 pub fn label_lines(remarks: [Played], names: [Text], format: Format) -> Text {
-  shown_names = names.map(as_listed)
+  shown_names = names.map(printable.as_listed)
   var lines = ""
   for label in labels_for(remarks, format) {
     lines.add("{seconds(label.from)}\t{seconds(label.to)}\t{shown_names[label.speaker]}")
@@ -86,15 +86,12 @@ spec fn is_nearest(hundredths: Int, chunks: Int, format: Format) -> Bool {
   2 * (hundredths * format.rate - chunks * format.chunk_samples() * 100).abs() <= format.rate
 }
 
-// The list's table replaces tabs, line breaks and other controls, and leaves out direction marks.
-fn as_listed(name: Text) -> Text { unicode.format_table([[name]], [:left]).trim_suffix("\n") }
-
 // Returns a line for each speaker, with the thresholds that were used and how much was a leak.
 pub fn speaker_lines(summaries: [Summary], names: [Text], format: Format) -> Text {
   var lines = ""
   for speaker, summary in summaries {
     threshold = summary.threshold
-    lines.add("{printf.replace_control_chars(names[speaker])}: threshold {threshold.lowest}")
+    lines.add("{printable.in_speaker_line(names[speaker])}: threshold {threshold.lowest}")
     if threshold.highest != threshold.lowest { lines.add(" to {threshold.highest}") }
     if summary.leaks is some(chunks) { lines.add(", leak {length(chunks, format)}") }
     lines.add("\n")
