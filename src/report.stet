@@ -1,4 +1,5 @@
-// The list of what was played, how late, and what was lost, and the labels for an audio editor.
+// Puts a run's outcome into words: the list of what was played and lost, the labels for an audio
+// editor, the speakers' lines about their thresholds and leaks, and the warnings.
 
 import unicode
 import ./conversation { Summary }
@@ -20,7 +21,7 @@ pub fn listing(outcome: Outcome, names: [Text], format: Format) -> Text {
           names[remark.speaker],
           times(remark.spoken, format),
           times(remark.played, format),
-          length(remark.played.from - remark.spoken.from, format),
+          length(chunks_late(remark), format),
           length(remark.trimmed, format),
         ],
       )
@@ -77,7 +78,7 @@ fn labels_for(remarks: [Played], format: Format) -> List<Label> {
     speaker: remark.speaker,
     from: format.hundredths(remark.played.from),
     to: format.hundredths(remark.played.to),
-    late: format.hundredths(remark.played.from - remark.spoken.from),
+    late: format.hundredths(chunks_late(remark)),
   })
 }
 
@@ -162,6 +163,9 @@ fn suspected_noise(remarks: [Played], speaker: Size, format: Format) -> Size? {
 spec fn is_over_a_minute(chunks: Int, format: Format) -> Bool {
   chunks * format.chunk_samples() * 1000 >= 60_005 * format.rate
 }
+
+// This counts from the remark's start as it was spoken, even if that start was lost.
+fn chunks_late(remark: Played) -> Size { remark.played.from - remark.spoken.from }
 
 fn length(chunks: Size, format: Format) -> Text { "{seconds(format.hundredths(chunks))}s" }
 
