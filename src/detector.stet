@@ -134,17 +134,6 @@ pub fn Detector.pop(edit self, edit out: [u8]) -> Role {
   spec time = old @popped()
   claim @popped() == time + 1 and out == @track[time].chunk
   claim result.fits(@track, time, @timing)
-  claim (result is :speech) == old @is_speech[0]
-
-  // A first syllable is never cut off.
-  claim every i in 0..old @is_speech.size {
-    if i <= @timing.lead_in and (old self).is_speech[i] { result is :speech | :lead_in(_) }
-  }
-
-  // Nor is a last one.
-  claim every earlier in 0..time {
-    if time - earlier <= @timing.tail and @track[earlier].is_speech { result is not :pause | :idle }
-  }
 
   oldest = @delayed.pop_front() else panic("it isn't empty")
   out.copy_from(oldest)

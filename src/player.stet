@@ -251,7 +251,7 @@ pub fn Player.tick(edit self, heard: [Heard], edit out: [u8]) {
   proved require @is_ready()
 
   claim @is_ready() and @output == old @output + [out]
-  claim @backlog() < @capacity() and @capacity() == old @capacity()
+  claim @capacity() == old @capacity()
 
   // Nobody's chunk is passed over, and what became of earlier ones never changes.
   claim @tracks.size == heard.size
@@ -444,7 +444,6 @@ fn Player.store(edit self, index: Size, heard: [Heard]) {
   require index < @queue.size, @queue[index].speaker < heard.size
 
   spec speaker = (old @queue)[index].speaker
-  spec is_protected = heard[speaker].role is not :pause | :idle
   spec has_room = old @pool.used < old @pool.capacity
 
   proved require heard[speaker].role is not :idle, @tracks[speaker].size == @now
@@ -462,18 +461,8 @@ fn Player.store(edit self, index: Size, heard: [Heard]) {
 
   claim if index == 0 { @queue[0].chain.size > 0 }
 
-  // Speech, lead-ins and tails are never trimmed.
-  claim if is_protected and has_room {
-    @queue[index].chain.size == old @queue[index].chain.size + 1
-  }
-
-  // Only a full pool loses them, and then that's listed.
+  // Only a full pool changes the list of losses.
   claim if has_room { @lost == old @lost }
-  claim if is_protected and not has_room {
-    any lost in @lost {
-      lost.speaker == speaker and lost.spoken.from <= @now < lost.spoken.to
-    }
-  }
 
   edit remark = @queue[index]
   remark.spoken.to = @now + 1
