@@ -24,8 +24,8 @@ const guid_ending: [u8] = [0, 0, 0, 0, 0x10, 0, 0x80, 0, 0, 0xaa, 0, 0x38, 0x9b,
 // Nothing after this many bytes of a "fmt " section matters.
 pub const max_format_size = 40
 
-// Each channel needs a second or so of memory before any sound has been read, so a header that
-// named thousands of them could use it all up.
+// Each channel gets buffers of its own, and its sound is held while it's read ahead, so a damaged
+// header mustn't be free to name thousands of them.
 const max_channels = 256
 
 // A frame has one sample for each channel.
