@@ -144,6 +144,11 @@ fn Refusal.message(self) -> LogLine {
 type Obstacle = track | existing_file
 
 fn obstacle_at(path: Path, options: Options) -> Obstacle? {
+  // The proof of `run` takes ten times as long without this.
+  claim if succeeds and result is none {
+    every file in options.tracks { io.is_same_file(file.path(), path) returned false }
+  }
+
   for file in options.tracks {
     if io.is_same_file(file.path(), path) { return :track }
   }
