@@ -12,6 +12,8 @@ import subprocess
 import wave
 from fractions import Fraction
 
+from helpers import parse_interval
+
 RATE = 1000
 CHUNK = 10
 rng = random.Random(1)
@@ -73,11 +75,6 @@ def judge(powers, thresholds, margin):
     return speech, leaks
 
 
-def chunks_in(interval):
-    times = (time.split(":") for time in interval.split("-"))
-    return [round((int(minutes) * 60 + float(seconds)) * 100) for minutes, seconds in times]
-
-
 def check_lesson():
     sizes = [0, 9, 999, 1000, 1001, 1999, 2000, 3000, rng.randrange(4000), rng.randrange(4000)]
     tracks = [draw_track(size) for size in rng.choices(sizes, k=rng.randint(1, 4))]
@@ -105,7 +102,8 @@ def check_lesson():
         output = file.readframes(file.getnframes())
     heard, last_began, last_ended = [[] for _ in tracks], 0, 0
     for name, spoken, played, *_ in map(str.split, listing.splitlines()[1:]):
-        (began, ended), (start, end) = chunks_in(spoken), chunks_in(played)
+        began, ended = parse_interval(spoken, RATE // CHUNK)
+        start, end = parse_interval(played, RATE // CHUNK)
         assert began >= last_began and start >= last_ended, (command, spoken)
         assert output.startswith(encode(tracks[int(name)][began:ended]), 2 * CHUNK * start)
         heard[int(name)] += range(began, ended)

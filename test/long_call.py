@@ -12,6 +12,8 @@ import random
 import subprocess
 import wave
 
+from helpers import parse_interval
+
 RATE = 16_000
 SECONDS = 3600
 rng = random.Random(1)
@@ -52,11 +54,6 @@ def save(path, channels):
         file.writeframes(frames)
 
 
-def samples_in(interval):
-    times = (time.split(":") for time in interval.split("-"))
-    return [round((int(minutes) * 60 + float(seconds)) * RATE) for minutes, seconds in times]
-
-
 save("call.wav", [make_track("call.wav:1"), make_track("call.wav:2")])
 save("cy.wav", [make_track("cy.wav")])
 command = [os.environ["PROGRAM"], "call.wav", "cy.wav", "-o", "out.wav"]
@@ -72,7 +69,7 @@ assert len(rows) == len(remarks)
 last_began = last_ended = 0
 for row in rows:
     name, spoken, played, late, trimmed = row
-    (began, ended), (start, end) = samples_in(spoken), samples_in(played)
+    (began, ended), (start, end) = parse_interval(spoken, RATE), parse_interval(played, RATE)
     assert began >= last_began and start >= last_ended, row
     assert round(float(late[:-1]) * RATE) == start - began, row
     assert round(float(trimmed[:-1]) * RATE) == (ended - began) - (end - start), row
@@ -92,7 +89,7 @@ assert (labeled.returncode, labeled.stdout, labeled.stderr) == (0, result.stdout
 assert filecmp.cmp("out.wav", "labeled.wav", shallow=False)
 with open("labeled.txt", newline="") as file:
     for label, (name, _, played, late, _) in zip(file, rows, strict=True):
-        start, end = samples_in(played)
+        start, end = parse_interval(played, RATE)
         title = name if late == "0.00s" else f"{name} ({late} late)"
         assert label == f"{start / RATE:.2f}\t{end / RATE:.2f}\t{title}\n", label
 

@@ -5,15 +5,14 @@ import struct
 import subprocess
 from pathlib import Path
 
+from helpers import FLOATS, INTEGERS, wav
+
 HEADING = "speaker  spoken           played            late  trimmed\n"
-INTEGERS, FLOATS = 1, 3
 
 
 def run(samples, encoding, rate, options):
     """Plays a track of 32-bit samples, and returns the list and the output."""
-    layout = struct.pack("<IHHIIHH", 16, encoding, 1, rate, rate * 4, 4, 32)
-    body = b"WAVEfmt " + layout + b"data" + struct.pack("<I", len(samples)) + samples
-    Path("ann.wav").write_bytes(b"RIFF" + struct.pack("<I", len(body)) + body)
+    Path("ann.wav").write_bytes(wav(samples, rate, bits=32, encoding=encoding))
     command = [os.environ["PROGRAM"], "ann.wav", "-o", "both.wav", "--force", *options]
     done = subprocess.run(command, capture_output=True, text=True, timeout=60)
     assert (done.returncode, done.stderr) == (0, ""), (rate, options, done.returncode, done.stderr)

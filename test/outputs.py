@@ -7,15 +7,16 @@ import subprocess
 import tempfile
 from pathlib import Path
 
+from helpers import wav
 
-def wav(samples):
-    layout = struct.pack("<IHHIIHH", 16, 1, 1, 1000, 1000, 1, 8)
-    body = b"WAVEfmt " + layout + b"data" + struct.pack("<I", len(samples)) + samples
-    return b"RIFF" + struct.pack("<I", len(body)) + body
-
-
-TRACK = wav(b"Az" * 5)  # This is one loud chunk, so playing it gives the same file.
-FILES = {"ann": TRACK, "bo": wav(b"Bz" * 5), "empty": b"", 'Zoë "2"': b"Zoe", "folder/old": b"old"}
+TRACK = wav(b"Az" * 5, rate=1000)  # This is one loud chunk, so playing it gives the same file.
+FILES = {
+    "ann": TRACK,
+    "bo": wav(b"Bz" * 5, rate=1000),
+    "empty": b"",
+    'Zoë "2"': b"Zoe",
+    "folder/old": b"old",
+}
 LINKS = {
     "to-ann": "ann",
     "to-old": "folder/old",

@@ -8,14 +8,16 @@ import subprocess
 import threading
 from pathlib import Path
 
+from helpers import wav
+
 rng = random.Random(1)
 GIB = 1 << 30
 UNKNOWN_SIZE = 4 * GIB - 1
 
 
-def wav(samples, size):
-    layout = struct.pack("<IHHIIHH", 16, 1, 1, 8000, 8000, 1, 8)
-    return b"RIFF\0\0\0\0WAVEfmt " + layout + b"data" + struct.pack("<I", size) + samples
+def streamed(samples, size):
+    """Returns a track whose header gives that size for its samples, and 0 for the whole file."""
+    return wav(samples, rate=8000, data_size=size, riff_size=0)
 
 
 def run(arguments, **stdin):
@@ -42,14 +44,14 @@ def check_sizes():
     comment = b"LIST\4\0\0\0INFO"
     drawn = [rng.randrange(4 * GIB) for _ in range(100)]
     for size in [0, 400, 800, 2 * GIB - 65_537, 2 * GIB + 65_537, 4 * GIB - 65_537, *drawn]:
-        track = wav(samples, size) + comment
+        track = streamed(samples, size) + comment
         assert from_pipe(track) == from_file(track), f"a size of {size}"
 
     # The one difference is that a size near 2 or 4 GiB is a placeholder in a pipe.
-    whole = from_file(wav(samples, len(samples)))
+    whole = from_file(streamed(samples, len(samples)))
     assert whole[0] == 0
     for size in [2 * GIB - 65_536, 2 * GIB - 4096, 2 * GIB + 65_536, 4 * GIB - 65_536, UNKNOWN_SIZE]:
-        assert from_pipe(wav(samples, size)) == whole, f"a placeholder of {size}"
+        assert from_pipe(streamed(samples, size)) == whole, f"a placeholder of {size}"
 
 
 def id3v2(size):
@@ -68,7 +70,7 @@ def tags():
 
 
 def check_tags():
-    track = wav(rng.randbytes(800), 800)
+    track = streamed(rng.randbytes(800), 800)
     whole = from_file(track)
     damaged = b"one-voice: /dev/stdin: it has more samples than its header says, or a damaged end\n"
     for tag, read in itertools.product(tags(), [from_file, from_pipe]):
@@ -93,7 +95,7 @@ def check_one_writer(options):
         tracks = {}
         for name in order:
             samples = rng.randbytes(rng.randrange(300_000))  # Most are more than a pipe holds.
-            tracks[name] = wav(samples, len(samples))
+            tracks[name] = streamed(samples, len(samples))
             Path(name).write_bytes(tracks[name])
         expected = run(names + options)
         assert expected[0] == 0
@@ -110,7 +112,7 @@ def check_one_writer(options):
 def check_tags_in_step():
     """The writer can't close the first pipe until the second's tag has been read."""
     for tag in tags():
-        tracks = {name: wav(rng.randbytes(800), 800) + tag for name in ["ann", "bo"]}
+        tracks = {name: streamed(rng.randbytes(800), 800) + tag for name in ["ann", "bo"]}
         for name in tracks:
             os.mkfifo(name)
         threading.Thread(target=write_in_step, args=[tracks], daemon=True).start()
@@ -121,7 +123,7 @@ def check_tags_in_step():
 
 def check_order():
     """Of two damaged files, the first is named, even if the second's damage is found sooner."""
-    track = wav(b"Az", 2)
+    track = streamed(b"Az", 2)
     Path("slow").write_bytes(track + bytes(5_000_000) + track)
     Path("quick").write_bytes(track + track)
     assert run(["slow", "quick"])[2].startswith(b"one-voice: slow: it has more samples")
@@ -132,7 +134,7 @@ def check_auto_streams():
     os.mkdir("streamed")
     command = [os.environ["PROGRAM"], "/dev/stdin", "-o", "streamed/out.wav", "--threshold", "auto"]
     with subprocess.Popen(command, stdin=subprocess.PIPE, stdout=subprocess.DEVNULL) as running:
-        running.stdin.write(wav(b"Az" * 500 + bytes(4_800_000), UNKNOWN_SIZE))
+        running.stdin.write(streamed(b"Az" * 500 + bytes(4_800_000), UNKNOWN_SIZE))
         running.stdin.flush()
         assert sum(file.stat().st_size for file in Path("streamed").iterdir()) > 2_400_000
     assert running.returncode == 0
