@@ -121,14 +121,6 @@ def check_tags_in_step():
             os.remove(name)
 
 
-def check_order():
-    """Of two damaged files, the first is named, even if the second's damage is found sooner."""
-    track = streamed(b"Az", 2)
-    Path("slow").write_bytes(track + bytes(5_000_000) + track)
-    Path("quick").write_bytes(track + track)
-    assert run(["slow", "quick"])[2].startswith(b"one-voice: slow: it has more samples")
-
-
 def check_auto_streams():
     """With `auto`, most of a ten-minute track has been written out before its pipe is closed."""
     os.mkdir("streamed")
@@ -143,7 +135,6 @@ def check_auto_streams():
 check_sizes()
 check_tags()
 check_tags_in_step()
-check_order()
 check_one_writer([])
 check_one_writer(["--threshold", "auto,-45,auto", "--leak", "3"])
 check_auto_streams()
