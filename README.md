@@ -1,41 +1,25 @@
 # One Voice at a Time
 
-People who talk over a delayed connection often speak at once. `one-voice` takes a sound track for each speaker, and writes one track in which every remark is played whole, in the order they began. It shortens pauses to catch up, and lists how late each remark was.
+Language partners who talk over a delayed connection often speak at once, which makes both of them hard for a learner to follow. `one-voice` takes a sound track for each speaker, and writes one track that plays their remarks whole, one after another, in the order they began. It shortens pauses to catch up, and lists how late each remark was played.
 
-Build it with `stet release -o out/one-voice`. Then:
+## Try it
+You need Stet to build the program, and Python 3 to make the example's tracks. In those, two tones stand in for Ann and Bo, and Bo talks over Ann. Run these commands from the top of the checkout. The first takes a few minutes, since it checks the proofs and runs the tests.
 
-    $ out/one-voice ann.wav bo.wav -o both.wav
+    $ stet release -o out/one-voice
+    $ cd demo
+    $ python3 make_tracks.py
+    $ ../out/one-voice ann.wav bo.wav -o both.wav
     speaker  spoken           played            late  trimmed
     ann.wav  0:00.35-0:04.95  0:00.35-0:04.95  0.00s    0.00s
-    bo.wav   0:01.55-0:06.25  0:04.95-0:09.43  3.40s    0.22s
-    ann.wav  0:09.35-0:11.15  0:10.03-0:11.83  0.68s    0.00s
+    bo.wav   0:01.55-0:06.25  0:04.95-0:09.46  3.40s    0.19s
+    ann.wav  0:09.35-0:11.15  0:10.06-0:11.86  0.71s    0.00s
 
-The tracks are WAV files that start at the same moment, with the same sample rate and the same kind of sample: 8, 16, 24 or 32-bit integers, or 32-bit floats. Each channel is a speaker, so a call recorded in stereo needs only its one file, and a stereo recording of one person should be made mono first.
+Play both.wav, and you'll hear Bo wait until Ann has finished. To run the last command again, add `--force`, since both.wav now exists. The later examples run in the same folder.
 
-A track is played to its last sample, or refused. After the samples that its header counts, it may have whole sections, zeros and whole ID3v1, ID3v2 or APE tags, in any order, and then up to 7 stray bytes. An APE tag needs no header. Anything else is refused, such as a second recording or a tag that's cut short. That check has two limits:
+Each row of the list is one remark. It says when the remark was `spoken`, when it's `played` in the output, how `late` it starts there, and how much was `trimmed` from the pauses inside it. The times include a short lead-in before the speech and a tail after it, which keep soft syllables from being cut off. Between remarks the output is pure silence, without the tracks' background noise.
 
-- Uncounted samples that happen to form a whole tag are taken for one, and aren't played. The same goes for those that pass for a section, zeros or the stray bytes. Any 128 bytes that begin with `TAG` are a whole ID3v1 tag.
-- A track whose header gives an unknown size is read to its end, so a tag or a second recording there is played as sound.
-
-If the output names a file that exists, even an empty one or through a link, the run is refused. Add `--force` to replace that file, whole or not at all. An output that's one of the tracks is always refused. It only looks when the run starts, so a file that appears under that name during the run is replaced, even without `--force`. Saving also removes the hidden temporary file that a killed run left for the same output.
-
-Remarks wait in a pool of a fixed size. If it fills, the list says what was lost:
-
-    $ out/one-voice ann.wav bo.wav -o both.wav --pool 2s
-    speaker  spoken           played            late  trimmed
-    ann.wav  0:00.35-0:04.95  0:00.35-0:04.95  0.00s    0.00s
-    bo.wav   0:01.55-0:06.25  0:04.95-0:08.24  3.40s    0.58s
-    bo.wav   0:04.12-0:04.95  lost
-    ann.wav  0:09.35-0:11.15  0:09.35-0:11.15  0.00s    0.00s
-    one-voice: bo.wav: 0.83s was lost, so try a larger --pool
-
-At the pool's limit of 2 GiB, that warning still suggests a larger `--pool`, which can't help.
-
-A remark has a played row if any of it was played, even just its tail, and `late` counts from its start as it was spoken, even if that start was lost. Its `lost` rows say what's missing.
-
-A track whose background noise reaches the threshold is one long remark, and everyone else waits for it. So each speaker with a played remark of over a minute gets a warning, before any about the pool:
-
-    one-voice: b.wav: one remark lasts 1200.00s, so if that is noise, try a higher --threshold, or auto
+## Options
+The command is `one-voice TRACK... -o OUT`, with any of these options. The program handles sound in chunks of 10 ms, so it rounds each time up to whole chunks.
 
 | Option | Default | What it sets |
 |-|-|-|
@@ -48,46 +32,41 @@ A track whose background noise reaches the threshold is one long remark, and eve
 | `--catch-up` | 5s | The backlog at which pauses are trimmed to nothing. |
 | `--pool` | 60s | How much sound can wait, for all speakers together. The pool is this long, or the most whole chunks that fit in 2 GiB, whichever is less. That's about 6 hours at 48 kHz and 16 bits, or 93 minutes of 96 kHz floats. |
 
-It exits with 0 if the track, the list and any labels were written, even if sound was lost, with 1 if something couldn't be read or written, and with 2 for a wrong command line, which includes an output or a labels' file that's refused because it exists or is a track. It exits with 102 if there isn't enough memory for the pool and the sound that's read ahead. If the list goes to a pipe that's closed, the track and any labels are still saved, and it exits with 1, or with 141 if that happens partway through the list.
+## Your own tracks
+The tracks have to be WAV files that start at the same moment, with the same sample rate and the same kind of sample: 8, 16, 24 or 32-bit integers, or 32-bit floats. A track may also be a pipe, which is read until it's closed. Shorter tracks are taken to end in silence.
 
-## Labels
-To find a remark in an audio editor, add `--labels`, and import the text file that's saved beside the output:
+Each channel is a speaker, so a call that was recorded in stereo needs only its one file. Its speakers are listed as `call.wav:1` and `call.wav:2`.
 
-    $ out/one-voice ann.wav bo.wav -o both.wav --labels
+A track is played to its last sample, or refused. After the samples that its header counts, it may have whole sections, zeros and whole ID3v1, ID3v2 or APE tags, in any order, and then up to 7 stray bytes. An APE tag needs no header. Anything else is refused, such as a second recording or a tag that's cut short.
+
+## When the pool fills
+Remarks wait for their turn in a pool of a fixed size. If it fills, the list says what was lost:
+
+    $ ../out/one-voice ann.wav bo.wav -o small.wav --pool 2s
     speaker  spoken           played            late  trimmed
     ann.wav  0:00.35-0:04.95  0:00.35-0:04.95  0.00s    0.00s
-    bo.wav   0:01.55-0:06.25  0:04.95-0:09.43  3.40s    0.22s
-    ann.wav  0:09.35-0:11.15  0:10.03-0:11.83  0.68s    0.00s
-    $ cat both.txt
-    0.35	4.95	ann.wav
-    4.95	9.43	bo.wav (3.40s late)
-    10.03	11.83	ann.wav (0.68s late)
+    bo.wav   0:01.55-0:06.25  0:04.95-0:08.24  3.40s    0.50s
+    bo.wav   0:04.04-0:04.95  lost
+    ann.wav  0:09.35-0:11.15  0:09.35-0:11.15  0.00s    0.00s
+    one-voice: bo.wav: 0.91s was lost, so try a larger --pool
 
-Each played row has a line, with its start and end in seconds, and its speaker, between tabs. The file has the output's name with `.txt` in place of a final `.wav`, or else added, so `take.2` gives `take.2.txt`.
-
-As with the output, the whole run is refused if that file exists and there's no `--force`, or if it's one of the tracks. If `--force` would replace both the output and that file, the refusal names both. If the track can't be saved, no labels are. If only the labels fail, you still get the track, the list and the warnings, and then an error that names their file.
-
-## Which files it may change
-The limits in package.stet allow the program to change, and so to read, any file that you can. They can't be narrowed while `--labels` works in any folder. A limit can name `--out` itself, but not a file beside it or the folder that it's in. A pattern such as `*.txt` covers only one depth of folders, and doesn't let a link be followed.
-
-So nothing stops a wrong write as the program runs. Your other files are protected by checks on its code, and a release isn't built unless they pass:
-
-- The limits let only src/output.stet change files.
-- It's proved that the only changes are saving `--out` and, with `--labels`, the labels' file, and that each is checked first, as "What's proved" says.
-
-Those rely on Stet's library to save just the file that it's given, by way of a hidden temporary one. How the labels' name is made is only tested, and test/outputs.py checks that no other file in the folder changes.
+A remark has a played row if any of it was played, even just its tail, and `late` counts from its start as it was spoken, even if that start was lost. Its `lost` rows say what's missing, and a remark that was lost entirely has only those.
 
 ## Noise and leaks
-If a microphone picks up a fan, or the other speaker, try this:
+A track whose background noise reaches the threshold is one long remark, and everyone else waits for it. So each speaker with a played remark of over a minute gets a warning like this:
 
-    $ out/one-voice ann.wav bo.wav -o both.wav --threshold auto --leak 12
-    speaker  spoken           played            late  trimmed
-    ann.wav  0:00.35-0:04.95  0:00.35-0:04.95  0.00s    0.00s
-    bo.wav   0:02.85-0:06.25  0:04.95-0:08.35  2.10s    0.00s
-    ann.wav  0:11.85-0:13.65  0:11.85-0:13.65  0.00s    0.00s
+    one-voice: b.wav: one remark lasts 1200.00s, so if that is noise, try a higher --threshold, or auto
+
+In the example's noisy.wav, Bo's microphone also picks up a fan and Ann's voice. `--threshold auto` deals with the fan, and `--leak` with the voice:
+
+    $ ../out/one-voice ann.wav noisy.wav -o clean.wav --threshold auto --leak 12
+    speaker    spoken           played            late  trimmed
+    ann.wav    0:00.35-0:04.95  0:00.35-0:04.95  0.00s    0.00s
+    noisy.wav  0:01.55-0:06.25  0:04.95-0:09.46  3.40s    0.19s
+    ann.wav    0:09.35-0:11.15  0:10.06-0:11.86  0.71s    0.00s
 
     ann.wav: threshold -45, leak 0.00s
-    bo.wav: threshold -45 to -32, leak 3.97s
+    noisy.wav: threshold -32, leak 3.60s
 
 `--threshold` takes one value for everyone, or one for each speaker in their order, counting channels, as in `--threshold -50,auto`. With `auto`, each stretch of 1,000 chunks, about ten seconds, gets a threshold 10 dB above its noise, within -45 to -25. Its noise is the next chunk after the quietest tenth.
 
@@ -95,18 +74,50 @@ With `--leak 12`, sound that reaches its threshold is a leak if another speaker 
 
 With either, the last lines give each speaker's lowest and highest threshold. `--leak` adds the total of their leaks, played or not.
 
-Both rules are guesses:
+## Labels
+To find a remark in an audio editor, add `--labels`, and import the text file that's saved beside the output:
 
+    $ ../out/one-voice ann.wav bo.wav -o lesson.wav --labels
+    speaker  spoken           played            late  trimmed
+    ann.wav  0:00.35-0:04.95  0:00.35-0:04.95  0.00s    0.00s
+    bo.wav   0:01.55-0:06.25  0:04.95-0:09.46  3.40s    0.19s
+    ann.wav  0:09.35-0:11.15  0:10.06-0:11.86  0.71s    0.00s
+    $ cat lesson.txt
+    0.35	4.95	ann.wav
+    4.95	9.46	bo.wav (3.40s late)
+    10.06	11.86	ann.wav (0.71s late)
+
+Each played row has a line, with its start and end in seconds, and its speaker, between tabs. The file has the output's name with `.txt` in place of a final `.wav`, or else added, so `take.2` gives `take.2.txt`.
+
+## Saving and exit codes
+If the output or the labels would replace a file, even an empty one or through a link, the whole run is refused. Add `--force` to replace that file, whole or not at all. If it would replace both files, the refusal names both. A run that would replace one of its own tracks is always refused. Saving also removes the hidden temporary file that a killed run left for the same output.
+
+If the output can't be saved, no labels are. If only the labels fail, you still get the output, the list and the warnings, and then an error that names their file.
+
+| Exit code | What it means |
+|-|-|
+| 0 | The output, the list and any labels were written, even if sound was lost. |
+| 1 | Something couldn't be read or written. |
+| 2 | The command line is wrong, or the output or the labels' file was refused because it exists or is a track. |
+| 102 | There isn't enough memory for the pool and the sound that's read ahead. |
+
+If the list goes to a pipe that's closed, the output and any labels are still saved. The program then exits with 1, or with 141 if that happens partway through the list.
+
+## Limits
+- Uncounted samples that happen to form a whole tag are taken for one, and aren't played. The same goes for those that pass for a section, zeros or the stray bytes. Any 128 bytes that begin with `TAG` are a whole ID3v1 tag.
+- A track whose header gives an unknown size is read to its end, so a tag or a second recording there is played as sound.
 - Noise that starts partway through a stretch can count as speech.
 - Soft unbroken speech can count as noise.
 - A quiet speaker talking under a loud one can count as a leak.
 - A leak inside a remark is still heard.
-
-## How it works
-Sound moves in chunks of 10 ms. src/threshold.stet sets how loud each has to be, and src/leaks.stet finds the leaks among the loud ones. For each speaker, src/detector.stet labels the chunks as speech, lead-in, tail, pause or idle. src/player.stet links each remark's chunks into a chain in src/pool.stet, and plays the oldest chain. Tracks are streamed, so an hour of three speakers at 48 kHz takes about a second, and 14 MB of memory. If anyone is on `auto`, ten seconds of every track are read ahead, outside the pool. That adds about 1 MB a speaker at 48 kHz and 16 bits.
+- A stereo recording of one person should be made mono first.
+- A file that appears under the output's name during the run is replaced, even without `--force`.
+- At the pool's limit of 2 GiB, the warning still suggests a larger `--pool`, which can't help.
 
 ## What's proved
-These hold for any number of speakers, any sound and any options. They cover the sound from when it has been cut into 10 ms chunks until the output and the list are ready to be written. Reading the tracks and the options, and writing the results, are only tested.
+Stet checks proofs of the claims in the code, and doesn't build a release unless they pass. A proof covers every input, while a test covers only those that it tries.
+
+The following hold for any number of speakers, any sound and any options. They cover the sound from when it has been cut into 10 ms chunks until the output and the list are ready to be written. Reading the tracks and the options, and writing the results, are only tested.
 
 "Speech" here is what the threshold and `--leak` take for speech. A voice that they take for silence can be left out, and isn't listed as lost.
 
@@ -145,3 +156,20 @@ The claims on `Conversation.finish`, in src/conversation.stet, sum most of those
 - That a run comes to an end. The proofs say what's true of one that does.
 
 Other indexes, sizes and sums are checked at run time.
+
+## Which files it may change
+The limits in package.stet allow the program to change, and so to read, any file that you can. They can't be narrowed while `--labels` works in any folder. A limit can name `--out` itself, but not a file beside it or the folder that it's in. A pattern such as `*.txt` covers only one depth of folders, and doesn't let a link be followed.
+
+So nothing stops a wrong write as the program runs. Your other files are protected by checks on its code, and a release isn't built unless they pass:
+
+- The limits let only src/output.stet change files.
+- It's proved that the only changes are saving `--out` and, with `--labels`, the labels' file, and that each is checked first, as "What's proved" says.
+
+Those rely on Stet's library to save just the file that it's given, by way of a hidden temporary one. How the labels' name is made is only tested, and test/outputs.py checks that no other file in the folder changes.
+
+## How it works
+Sound moves in chunks of 10 ms. src/threshold.stet sets how loud each has to be, and src/leaks.stet finds the leaks among the loud ones. For each speaker, src/detector.stet gives each chunk a role: speech, lead-in, tail, pause or idle. src/player.stet links each remark's chunks into a chain in src/pool.stet, and plays the oldest chain. src/conversation.stet joins those steps, src/report.stet puts the outcome into words, and src/main.stet is the command.
+
+Tracks are streamed, so an hour of three speakers at 48 kHz takes about a second, and 14 MB of memory. If anyone is on `auto`, ten seconds of every track are read ahead, outside the pool. That adds about 1 MB a speaker at 48 kHz and 16 bits, and no lateness.
+
+A module's tests are beside it. Those in src/command/ run the whole command on a simulated machine, and the scripts in test/ run the built program. To check a change, run `stet prove --thorough` and then `stet test --thorough --scripts`.
