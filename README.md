@@ -30,7 +30,7 @@ The command is `one-voice TRACK... -o OUT`, with any of these options. The progr
 | `--tail` | 150ms | How much is always kept after speech. |
 | `--max-pause` | 700ms | The longest pause inside a remark, from a tail to the next lead-in. So by default, over a second of silence ends a remark. |
 | `--catch-up` | 5s | The backlog at which pauses are trimmed to nothing. |
-| `--pool` | 60s | How much sound can wait, for all speakers together. The pool is this long, or the most whole chunks that fit in 2 GiB, whichever is less. That's about 6 hours at 48 kHz and 16 bits, or 93 minutes of 96 kHz floats. |
+| `--pool` | 60s | How much sound can wait, for all speakers together. The pool is this long, or the most whole chunks that fit in 2 GiB, whichever is less. |
 
 ## Your own tracks
 The tracks have to be WAV files that start at the same moment, with the same sample rate and the same kind of sample: 8, 16, 24 or 32-bit integers, or 32-bit floats. A track may also be a pipe, which is read until it's closed. Shorter tracks are taken to end in silence.
@@ -104,22 +104,47 @@ If the output can't be saved, no labels are. If only the labels fail, you still 
 If the list goes to a pipe that's closed, the output and any labels are still saved. The program then exits with 1, or with 141 if that happens partway through the list.
 
 ## Limits
-- Uncounted samples that happen to form a whole tag are taken for one, and aren't played. The same goes for those that pass for a section, zeros or the stray bytes. Any 128 bytes that begin with `TAG` are a whole ID3v1 tag.
-- A track whose header gives an unknown size is read to its end, so a tag or a second recording there is played as sound.
-- Noise that starts partway through a stretch can count as speech.
-- Soft unbroken speech can count as noise.
-- A quiet speaker talking under a loud one can count as a leak.
-- A leak inside a remark is still heard.
-- A stereo recording of one person should be made mono first.
-- A file that appears under the output's name during the run is replaced, even without `--force`.
-- At the pool's limit of 2 GiB, the warning still suggests a larger `--pool`, which can't help.
+**Finding speech.** The program goes by loudness alone, and both `auto` and `--leak` are guesses.
+
+- A voice that's taken for silence can be left out, and isn't listed as lost.
+- A click or an "mm-hm" is a remark. One that comes just before a question can join the answer, and so put the answer before its question.
+- With `auto`, noise that starts partway through a stretch can count as speech, and soft unbroken speech can count as noise.
+- Short mutes defeat `auto`. If over a tenth of a stretch is pure silence, its threshold is -45, however loud the noise is in the rest.
+- With `auto`, a short last stretch keeps the threshold before it, which can drop soft speech once the noise has stopped.
+- With `--leak`, a quiet speaker talking under a loud one can count as a leak, and a leak inside a remark is still heard.
+- `--leak` misses the end of an echo that's over 100 ms late, and plays it as the other speaker's remark.
+- All test sound is synthetic, so the defaults haven't been tuned on real voices.
+
+**The pool and memory.**
+
+- Kept pauses take room in the pool, so a lower `--catch-up` can save speech that would be lost.
+- The pool holds at most 2 GiB, which is about 6 hours at 48 kHz and 16 bits, or 93 minutes of 96 kHz floats. A larger `--pool` is cut down without a warning.
+- At 2 GiB, the warning about lost sound still suggests a larger `--pool`, which can't help.
+- The pool doesn't limit all memory. The list grows with the conversation, and every track is read ahead by `--lead-in`, `--tail` and `--max-pause` together, or to its end, and by ten seconds more with `auto`.
+- No option's time can be over 24 hours.
+
+**Tracks.**
+
+- A file may have up to 256 channels, at 1,000 to 768,000 Hz.
+- A stereo recording of one person has every remark played twice, so make it mono first.
+- A track that ends in a `TAG+` or Lyrics3 block is refused.
+- Samples that the header doesn't count aren't played if they happen to pass for a whole tag, a section, zeros or the stray bytes. Any 128 bytes that begin with `TAG` are a whole ID3v1 tag.
+- A track whose header gives an unknown size is read to its end. So a tag or a second recording there is played as sound, and a track that breaks off is taken as whole.
+- Tracks are read in step, so a program that writes several pipes has to write them in step too. Even then, the run hangs if a shorter track ends in a tag that's larger than a pipe holds.
+
+**Your files and the labels.**
+
+- The checks can't see a file behind a pipe. If a track is given as `<(cat ann.wav)`, then `-o ann.wav --force` replaces ann.wav.
+- Nor can they see a file that changes during a run. One that appears under the name of the output or the labels is replaced, even without `--force`, and a track that's rewritten may be played as part old and part new.
+- Old labels stay beside a new track if the run has no `--labels`, or fails or is stopped before it saves them. Two runs that save one output at once may leave one's track and the other's labels.
+- A label doesn't show that part of its remark was lost.
 
 ## What's proved
 Stet checks proofs of the claims in the code, and doesn't build a release unless they pass. A proof covers every input, while a test covers only those that it tries.
 
 The following hold for any number of speakers, any sound and any options. They cover the sound from when it has been cut into 10 ms chunks until the output and the list are ready to be written. Reading the tracks and the options, and writing the results, are only tested.
 
-"Speech" here is what the threshold and `--leak` take for speech. A voice that they take for silence can be left out, and isn't listed as lost.
+"Speech" here is what the threshold and `--leak` take for speech. "Limits" says where that can be wrong.
 
 - All speech, with its lead-in and tail, is played byte for byte during its own remark's turn, or else is listed as lost.
 - Remarks never overlap, are played in the order that their lead-ins began, and are never played before they were spoken.
@@ -131,7 +156,7 @@ The following hold for any number of speakers, any sound and any options. They c
 - A chunk that reaches its threshold is a leak exactly when another speaker has speech that's at least `--leak` louder, in that chunk or the 10 before it. That speech is itself played or listed as lost, and each speaker's total counts just their leaks.
 - A threshold that's given never moves. One on `auto` stays within -45 to -25, and follows just that speaker's own noise in each stretch, by the rule above. An empty stretch, or a short one after the first, leaves it as it was. Dividing the tracks into stretches is only tested.
 - Lead-ins, tails, pauses and the ends of remarks fall exactly where the options put them, counted in chunks.
-- The sound that waits for its turn never takes more room than the pool, and the pool never grows. That isn't a limit on all memory. The list grows with the conversation, and every track is read ahead by `--lead-in`, `--tail` and `--max-pause` together, or to its end, and by ten seconds more with `auto`.
+- The sound that waits for its turn never takes more room than the pool, and the pool never grows. That isn't a limit on all memory.
 - The pool has the number of chunks that was asked for, or the most whole chunks that fit in 2 GiB, whichever is less.
 - The formula for how much of a pause to keep gives the longest pause when nothing waits, never gives more for a larger backlog, and gives nothing from the catch-up backlog on. That pauses are really trimmed by it, so that the output catches up, is only tested.
 
@@ -144,16 +169,16 @@ The claims on `Conversation.finish`, in src/conversation.stet, sum most of those
 - Decoding the part of a WAV header that gives its rate, channels and kind of sample can't crash.
 
 ## What's only tested
-- How much of each pause is kept for its backlog, inside a remark and between two, that a remark waits no longer than that, that a remark which was lost entirely isn't taken for a silence, and who is played first in a tie. These are tested on drawn examples, and on generated conversations in every encoding, at rates where a chunk isn't exactly 10 ms, and with tracks that end at different times.
-- Reading WAV files and splitting their channels, turning the options into chunks, passing the player's chunks to the output file, and printing the list. These are tested by running the command on generated files, and on an hour's call through the built program.
-- Reading `--threshold` and `--leak`, giving each speaker their own threshold, dividing the tracks into stretches, setting each stretch's thresholds before it's heard, the lowest and highest threshold, and printing the lines after the list. These are tested on examples, and by comparing the built program with a slow model on generated lessons. That `auto` streams is tested on a pipe.
-- That each speaker is checked for noise, and the warnings' words and order. These are tested on generated lists at any sample rate, and by running the command on a minute of hum.
-- The name and text of the labels' file, that they're made from the list's own rows, and that `--labels` leaves the track, the list and the warnings as they were. These are tested on examples, generated files and an hour's call.
-- That a track is read whole or refused, whatever size its header gives and whatever follows its samples, and that pipes are read as files are.
-- Measuring loudness, and turning decibels into power. All test sound is synthetic, so the defaults haven't been tuned on real voices.
-- Reading `--force` from the command line, which error comes first, that a refusal names all that `--force` would replace, the exit codes, and what happens when the output or the labels' file is a link, a folder, a pipe or a device. These are tested on real files.
-- That the output and the labels are each saved whole or not at all, under simulated crashes, disk faults and a second run.
-- That a run comes to an end. The proofs say what's true of one that does.
+- Tests check how much of each pause is kept for its backlog, inside a remark and between two, and that a remark waits no longer than that. They also check who is played first in a tie, and that a remark which was lost entirely isn't taken for a silence. They use drawn examples, and generated conversations in every encoding, at rates where a chunk isn't exactly 10 ms, and with tracks that end at different times.
+- Reading WAV files and splitting their channels, turning the options into chunks, passing the player's chunks to the output file, and printing the list are tested by running the command on generated files, and on an hour's call through the built program.
+- Reading `--threshold` and `--leak`, giving each speaker their own threshold, dividing the tracks into stretches, setting each stretch's thresholds before it's heard, finding the lowest and highest threshold, and printing the lines after the list are tested on examples, and by comparing the built program with a slow model on generated lessons. That `auto` streams is tested on a pipe.
+- The warnings' words and order, and that each speaker is checked for noise, are tested on generated lists at any sample rate, and by running the command on a minute of hum.
+- Tests check the name and text of the labels' file, that the labels are made from the list's own rows, and that `--labels` leaves the track, the list and the warnings as they were. They use examples, generated files and an hour's call.
+- Tests check that a track is read whole or refused, whatever size its header gives and whatever follows its samples, and that pipes are read as files are.
+- Measuring loudness and turning decibels into power are tested on synthetic sound.
+- Tests on real files check how `--force` is read from the command line, which error comes first, that a refusal names all that `--force` would replace, the exit codes, and what happens when the output or the labels' file is a link, a folder, a pipe or a device.
+- Tests check that the output and the labels are each saved whole or not at all, under simulated crashes, disk faults and a second run.
+- It isn't proved that a run comes to an end. The proofs say what's true of one that does.
 
 Other indexes, sizes and sums are checked at run time.
 
